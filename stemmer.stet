@@ -3,7 +3,10 @@
 pub module
 
 import ./conditions
+import ./stages
 
 pub type Alphabet = conditions.Alphabet
 pub type Condition = conditions.Condition
 pub type Sound = conditions.Sound
+pub type Rule = stages.Rule
+pub type Stage = stages.Stage
