@@ -4,9 +4,109 @@ pub module
 
 import ./conditions
 import ./stages
+import ./traces
 
 pub type Alphabet = conditions.Alphabet
 pub type Condition = conditions.Condition
 pub type Sound = conditions.Sound
 pub type Rule = stages.Rule
 pub type Stage = stages.Stage
+pub type Step = traces.Step
+pub type TraceMismatch = traces.TraceMismatch
+
+// The stages run in order, each on what the last one left.
+pub data RuleTable {
+  stages: List<Stage>,
+  alphabet: Alphabet = Alphabet {},
+  min_letters: Size = 1,  // A word with fewer letters is left alone.
+}
+
+pub type Stemmer { pub readonly rules: RuleTable, protected: Set<Text> }
+
+// A word, its stem, and the rules that fired on the way, in order.
+pub data Stemmed { word: Text, stem: Text, trace: List<Step> }
+
+// Protected words are matched exactly, and come back untouched.
+pub fn Stemmer.new(take rules: RuleTable, take protected: List<Text> = []) -> Stemmer {
+  claim result.rules == old rules
+  claim every word: Text { result.protects(word) == (old protected).has(word) }
+
+  Stemmer { rules, protected: Set.of(protected) }
+}
+
+pub fn Stemmer.protects(self, word: Str) -> Bool { @protected.has(word) }
+
+// Case matters, so put a word in lower case first if the rules are.
+pub fn Stemmer.stem(self, word: Str) -> Stemmed {
+  claim result.word == word
+  claim traces.fits(word, result.trace) and traces.replayed(word, result.trace) == result.stem
+  claim if not word.is_empty() { not result.stem.is_empty() }
+  claim every at in 1..result.trace.size { result.trace[at - 1].stage < result.trace[at].stage }
+  claim if @protects(word) or word.char_count() < @rules.min_letters {
+    result.stem == word and result.trace.is_empty()
+  } else {
+    @follows_rules(word, result.trace, @rules.stages.size)
+  }
+
+  var stem: Text = word, trace = List<Step>()
+  if @protects(word) or word.char_count() < @rules.min_letters {
+    return Stemmed { word, stem, trace }
+  }
+
+  for at, stage in @rules.stages {
+    invariant traces.fits(word, trace) and traces.replayed(word, trace) == stem
+    invariant if not word.is_empty() { not stem.is_empty() }
+    invariant every step in trace { step.stage < at }
+    invariant every i in 1..trace.size { trace[i - 1].stage < trace[i].stage }
+    invariant @follows_rules(word, trace, at)
+
+    chosen = stage.choose(stem, @rules.alphabet) else continue
+    step = @step(at, chosen)
+    traces.replace_suffix(edit stem, step.suffix, step.replacement)
+    trace.push(step)
+  }
+
+  Stemmed { word, stem, trace }
+}
+
+// Applies a trace's replacements to a word, in order. It needs no table.
+pub fn replay(word: Str, trace: [Step]) -> Text fails TraceMismatch { traces.replay(word, trace) }
+
+pub proof fn replay_gives_the_stem(stemmer: Stemmer, word: Str) {
+  claim replay(word, stemmer.stem(word).trace) == stemmer.stem(word).stem
+}
+
+fn Stemmer.step(self, stage: Size, rule: Size) -> Step {
+  require stage < @rules.stages.size, rule < @rules.stages[stage].rules.size
+
+  Rule { suffix, replacement, .. } = @rules.stages[stage].rules[rule]
+  Step { stage, rule, stage_name: @rules.stages[stage].name, suffix, replacement }
+}
+
+// Whether a trace has one step for each of the first `count` stages that chooses a rule for what
+// the earlier steps left of the word, and has no others.
+pub spec fn Stemmer.follows_rules(self, word: [u8], trace: [Step], count: Int) -> Bool {
+  decreases count
+
+  if not (0 < count <= @rules.stages.size) { return count == 0 and trace.is_empty() }
+  stage = @rules.stages[count - 1]
+  has_fired = trace.size > 0 and trace[trace.size - 1].stage == count - 1
+  earlier = if has_fired { trace[..trace.size - 1] } else { trace }
+  @follows_rules(word, earlier, count - 1) and every form: Text {
+    if form == traces.replayed(word, earlier) {
+      if stage.choose(form, @rules.alphabet) is some(chosen) {
+        has_fired and is_step_of(trace[trace.size - 1], stage, chosen)
+      } else {
+        not has_fired
+      }
+    }
+  }
+}
+
+spec fn is_step_of(step: Step, stage: Stage, rule: Int) -> Bool {
+  step.rule == rule
+    and step.stage_name == stage.name
+    and rule < stage.rules.size
+    and step.suffix == stage.rules[rule].suffix
+    and step.replacement == stage.rules[rule].replacement
+}

@@ -1,0 +1,53 @@
+// The record of how a word became its stem, and how to replay it.
+
+// A rule, as traces and reports name it. `stage` and `rule` are its position in the table. A step
+// holds all that's needed to replay it, so a trace can outlive its table.
+pub data Step { stage: Size, rule: Size, stage_name: Text, suffix: Text, replacement: Text }
+
+Step is Shown {
+  fn text(self) -> Text { "{@stage_name}: -{@suffix} > -{@replacement}" }
+}
+
+// The step at this position of a trace removes a suffix that the word doesn't have by then.
+pub data TraceMismatch { position: Size }
+
+TraceMismatch is Shown {
+  fn text(self) -> Text { "step {@position} of the trace doesn't fit the word" }
+}
+
+// Applies a trace's replacements to a word, in order.
+pub fn replay(word: Str, trace: [Step]) -> Text fails TraceMismatch {
+  claim fails == not fits(word, trace)
+  claim if succeeds { result == replayed(word, trace) }
+
+  var form: Text = word
+  for position, step in trace {
+    invariant fits(word, trace[..position]) and form == replayed(word, trace[..position])
+
+    if not form.ends_with(step.suffix) { fail TraceMismatch { position } }
+    replace_suffix(edit form, step.suffix, step.replacement)
+  }
+
+  form
+}
+
+pub fn replace_suffix(edit word: Text, suffix: Str, replacement: Str) {
+  require word.ends_with(suffix)
+
+  claim word == (old word).bytes[..(old word).size - suffix.size] + replacement
+
+  word.truncate(word.size - suffix.size)
+  word.add(replacement)
+}
+
+// Whether each step finds its suffix on what the steps before it left.
+pub spec fn fits(word: [u8], trace: [Step]) -> Bool {
+  every at, step in trace { replayed(word, trace[..at]).ends_with(step.suffix) }
+}
+
+// What a trace that fits makes of a word.
+pub spec fn replayed(word: [u8], trace: [Step]) -> [u8] {
+  step = trace.last() else return word
+  before = replayed(word, trace[..trace.size - 1])
+  before[..max(before.size - step.suffix.size, 0)] + step.replacement
+}

@@ -1,0 +1,14 @@
+fn step(suffix: Str, replacement: Str) -> Step {
+  Step { stage: 0, rule: 0, stage_name: "plural", suffix, replacement }
+}
+
+expect replay("pony", []) == "pony"
+expect replay("happinesses", [step("es", ""), step("iness", "y")]) == "happy"
+expect replay("años", [step("ños", "ñ")]) == "añ"
+
+test "a trace of another word is refused at the step that doesn't fit" {
+  expect replay("boxes", [step("es", ""), step("iness", "y")]) fails TraceMismatch { position: 1 }
+  expect replay("", [step("s", "")]) fails TraceMismatch { position: 0 }
+}
+
+expect "{step("ies", "y")}" == "plural: -ies > -y"
