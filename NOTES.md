@@ -17,3 +17,6 @@
 6. A group is reported as split exactly when its words get different stems.
 7. Words that share a stem but no group are always reported as wrongly merged, with the rule that
    brought them together, and no others are.
+
+## Other rules
+- The English table doesn't undouble "yy" before -ed or -ing, as Porter's own code can.

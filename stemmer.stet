@@ -2,6 +2,8 @@
 
 pub module
 
+part english
+
 import ./conditions
 import ./stages
 import ./traces
