@@ -2,7 +2,7 @@
 
 pub module
 
-part english
+part english, merges
 
 import ./conditions
 import ./stages

@@ -8,6 +8,12 @@ Step is Shown {
   fn text(self) -> Text { "{@stage_name}: -{@suffix} > -{@replacement}" }
 }
 
+// This is false for a rule such as -ss > -ss, which only keeps shorter suffixes from matching.
+pub fn Step.changes_word(self) -> Bool { @suffix != @replacement }
+
+// Sorts rules into the table's order.
+pub fn Step.position(self) -> (Size, Size) { (@stage, @rule) }
+
 // The step at this position of a trace removes a suffix that the word doesn't have by then.
 pub data TraceMismatch { position: Size }
 

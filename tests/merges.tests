@@ -1,0 +1,56 @@
+import stemmer { Branch, Merge, Rule, RuleTable, Stage, Stemmer, Step }
+
+import ./small_world { World, every_word, rules_that_merge }
+
+test "each rule lists the words that it brought together" {
+  english = Stemmer(stemmer.english())
+  report = english.merges(["connections", "connected", "connection", "running", "connected"])
+  expect report.map(entry => "{entry.rule}") == ["plural: -s > -", "last suffix: -ion > -"]
+  expect report[1].merges == [
+    Merge {
+      form: "connect",
+      stem: "connect",
+      branches: [
+        Branch { form: "connection", rule: report[1].rule, words: ["connections", "connection"] },
+        Branch { form: "connect", rule: none, words: ["connected"] },
+      ],
+    },
+  ]
+}
+
+test "a merge that two rules make is listed under both" {
+  report = Stemmer(stemmer.english()).merges(["hopping", "hopped"])
+  expect report.map(entry => entry.rule.suffix) == ["pped", "pping"]
+  expect report[0].merges == report[1].merges
+}
+
+test "a word that only passes through a protected word isn't merged with it" {
+  stages = ["s", "er"].map(suffix => Stage { name: suffix, rules: [Rule { suffix }] })
+  expect Stemmer(RuleTable { stages }, ["river"]).merges(["river", "rivers"]).is_empty()
+}
+
+expect Stemmer(stemmer.english()).merges([]).is_empty()
+expect Stemmer(RuleTable { stages: [] }).merges(["cat", "cats"]).is_empty()
+
+test "every pair of words is listed under just the rules that merge it" (world: World) {
+  small = world.stemmer()
+  var listed = Map<(Text, Text), Set<Step>>()
+  for entry in small.merges(every_word()) {
+    for merge in entry.merges {
+      own = merge.branches.first_where(branch => branch.rule == entry.rule) else panic("no branch")
+      expect merge.form == stemmer.replay(own.form, [entry.rule])
+      for other in merge.branches.filter(branch => branch != own).flat_map(branch => branch.words) {
+        for word in own.words {
+          expect small.stem(word).stem == merge.stem
+          listed.get_or_insert((min(word, other), max(word, other)), Set()).add(entry.rule)
+        }
+      }
+    }
+  }
+
+  for first in every_word() {
+    for second in every_word().filter(word => word > first) {
+      expect (listed.get((first, second)) else Set()) == rules_that_merge(small, first, second)
+    }
+  }
+}
