@@ -2,7 +2,7 @@
 
 pub module
 
-part english, merges
+part audit, english, merges
 
 import ./conditions
 import ./stages

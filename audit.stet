@@ -1,0 +1,47 @@
+// Checks a table against groups of words that belong together.
+part of stemmer
+
+// A group is known by its position in the list that was audited.
+pub data Audit { wrong_merges: List<WrongMerge> }
+
+// A merge, cut down to the words that it brought together with a word that they share no group
+// with. `groups` are the groups of those words, in order.
+pub data WrongMerge { groups: List<Size>, merge: Merge }
+
+// Two words belong together if some group has both. A word may be in several groups, as "leaves"
+// may be with "leaf" and with "leave", and that doesn't make those two belong together.
+pub fn Stemmer.audit(self, groups: [List<Text>]) -> Audit {
+  var groups_of = Map<Text, List<Size>>()
+  for at, group in groups {
+    for word in Set.of(group) { groups_of.get_or_insert(word, []).push(at) }
+  }
+
+  merges = @find_merges(Set.of(groups_of.keys()))
+  Audit { wrong_merges: merges.filter_map(merge => wrong_part(merge, groups_of)) }
+}
+
+fn wrong_part(merge: Merge, groups_of: Map<Text, List<Size>>) -> WrongMerge? {
+  // Words with the same groups count once here, so that a large group isn't compared pair by pair.
+  memberships = merge.branches.map(branch => Set.of(branch.words.map(word => groups_of[word])))
+
+  var branches = List<Branch>(), groups = Set<Size>()
+  for at, branch in merge.branches {
+    words = branch.words.filter(word => meets_stranger(groups_of[word], at, memberships))
+    for word in words { groups.extend(groups_of[word]) }
+    if not words.is_empty() { branches.push(Branch { ..branch, words }) }
+  }
+
+  if branches.is_empty() { return none }
+  WrongMerge { groups: groups.keys().sorted(), merge: Merge { ..merge, branches } }
+}
+
+// Whether some word of another branch is in none of these groups.
+fn meets_stranger(groups: [Size], own_branch: Size, memberships: [Set<List<Size>>]) -> Bool {
+  for at, branch in memberships {
+    if at != own_branch and branch.any(theirs => not theirs.any(group => groups.has(group))) {
+      return true
+    }
+  }
+
+  false
+}

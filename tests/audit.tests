@@ -1,0 +1,68 @@
+import stemmer { Audit, Stemmer, Step }
+
+import ./small_world { Word, World, rules_that_merge, spell }
+
+fn audit(groups: [List<Text>]) -> Audit { Stemmer(stemmer.english()).audit(groups) }
+
+test "groups that share a stem are reported, with the rule that joined them" {
+  [wrong] = audit([["cat", "cats"], ["news"], ["new"]]).wrong_merges else panic("not one merge")
+  expect wrong.groups == [1, 2] and wrong.merge.stem == "new"
+  expect wrong.merge.branches.map(branch => branch.words) == [["news"], ["new"]]
+  expect wrong.merge.rules().map(rule => "{rule}") == ["plural: -s > -"]
+}
+
+test "a rule that only merged words within a group isn't blamed" {
+  wrong_merges = audit([["organ", "organs"], ["organize", "organized"]]).wrong_merges
+  expect wrong_merges.flat_map(wrong => wrong.merge.rules()).map(rule => rule.suffix) == ["ize"]
+}
+
+test "protecting a word ends its wrong merge" {
+  expect Stemmer(stemmer.english(), ["news"]).audit([["news"], ["new"]]).wrong_merges.is_empty()
+}
+
+test "a word in two groups belongs with both, and doesn't join them" {
+  expect audit([["leaf", "leaves"], ["leave", "leaves"]]).wrong_merges.is_empty()
+  [wrong] = audit([["bases", "based"], ["bases", "base"]]).wrong_merges else panic("not one merge")
+  expect wrong.merge.branches.map(branch => branch.words) == [["base"], ["based"]]
+}
+
+expect audit([]).wrong_merges.is_empty()
+expect audit([[], ["cat", "cat"], ["cat"]]).wrong_merges.is_empty()
+
+test "exactly the pairs with one stem and no group in common are wrongly merged" (
+  world: World,
+  numbers: [[Word; 4]; 5],
+) {
+  small = world.stemmer()
+  groups = numbers.map(group => group.map(word => spell(word)))
+  are_strangers = Set.of(strangers(groups))
+
+  var listed = Map<(Text, Text), Set<Step>>()
+  for wrong in small.audit(groups).wrong_merges {
+    var wronged = Set<Text>()
+    for own in wrong.merge.branches {
+      for other in wrong.merge.branches.filter(branch => branch != own) {
+        for pair in pairs(own.words, other.words).filter(pair => are_strangers.has(pair)) {
+          listed[pair] = Set.of([own, other].filter_map(branch => branch.rule))
+          wronged.add(pair.0)
+        }
+      }
+    }
+
+    expect wronged.size >= 2
+    expect wronged == Set.of(wrong.merge.branches.flat_map(branch => branch.words))
+    expect wrong.groups == [0, 1, 2, 3, 4].filter(at => groups[at].any(word => wronged.has(word)))
+  }
+
+  merged = strangers(groups).filter(((a, b)) => small.stem(a).stem == small.stem(b).stem)
+  expect listed == Map.of(merged, ((a, b)) => ((a, b), rules_that_merge(small, a, b)))
+}
+
+fn strangers(groups: [List<Text>]) -> List<(Text, Text)> {
+  words = groups.flat_map(group => group)
+  pairs(words, words).filter(((a, b)) => not groups.any(group => group.has(a) and group.has(b)))
+}
+
+fn pairs(firsts: [Text], seconds: [Text]) -> List<(Text, Text)> {
+  firsts.flat_map(first => seconds.map(second => (first, second)))
+}
