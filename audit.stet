@@ -2,7 +2,7 @@
 part of stemmer
 
 // A group is known by its position in the list that was audited.
-pub data Audit { wrong_merges: List<WrongMerge> }
+pub data Audit { splits: List<Split>, wrong_merges: List<WrongMerge> }
 
 // A merge, cut down to the words that it brought together with a word that they share no group
 // with. `groups` are the groups of those words, in order.
@@ -11,13 +11,14 @@ pub data WrongMerge { groups: List<Size>, merge: Merge }
 // Two words belong together if some group has both. A word may be in several groups, as "leaves"
 // may be with "leaf" and with "leave", and that doesn't make those two belong together.
 pub fn Stemmer.audit(self, groups: [List<Text>]) -> Audit {
-  var groups_of = Map<Text, List<Size>>()
+  var splits = List<Split>(), groups_of = Map<Text, List<Size>>()
   for at, group in groups {
+    if @find_split(at, group) is some(split) { splits.push(split) }
     for word in Set.of(group) { groups_of.get_or_insert(word, []).push(at) }
   }
 
   merges = @find_merges(Set.of(groups_of.keys()))
-  Audit { wrong_merges: merges.filter_map(merge => wrong_part(merge, groups_of)) }
+  Audit { splits, wrong_merges: merges.filter_map(merge => wrong_part(merge, groups_of)) }
 }
 
 fn wrong_part(merge: Merge, groups_of: Map<Text, List<Size>>) -> WrongMerge? {

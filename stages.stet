@@ -1,6 +1,7 @@
 // Suffix rules, and how a stage picks the one that fires.
 
 import ./conditions { Alphabet, Condition }
+import ./traces
 
 // Replaces a suffix, if the letters before it meet the condition. A rule that replaces a suffix
 // with itself keeps shorter suffixes from matching.
@@ -18,9 +19,12 @@ pub fn Rule.accepts(self, word: Str, alphabet: Alphabet) -> Bool {
       and @condition.holds(rest, alphabet))
 
   rest = word.strip_suffix(@suffix) else return false
-  if rest.is_empty() and @replacement.is_empty() { return false }
-  @condition.holds(rest, alphabet)
+  not @would_erase(word) and @condition.holds(rest, alphabet)
 }
+
+pub fn Rule.apply(self, edit word: Text) { traces.replace_suffix(edit word, @suffix, @replacement) }
+
+fn Rule.would_erase(self, word: Str) -> Bool { word == @suffix and @replacement.is_empty() }
 
 // Returns the position of the rule that fires on a word.
 pub fn Stage.choose(self, word: Str, alphabet: Alphabet) -> Size? {
@@ -40,6 +44,19 @@ pub fn Stage.choose(self, word: Str, alphabet: Alphabet) -> Size? {
   }
 
   none
+}
+
+// Returns the positions of the rules that only their conditions could keep from firing, in order.
+pub fn Stage.contenders(self, word: Str) -> List<Size> {
+  longest = @longest_suffix(word) else return []
+  var found = List<Size>()
+  for at, rule in @rules {
+    if rule.suffix.size == longest and word.ends_with(rule.suffix) and not rule.would_erase(word) {
+      found.push(at)
+    }
+  }
+
+  found
 }
 
 // Returns the size of the longest suffix that matches. Of two suffixes of one word, the one with

@@ -2,7 +2,7 @@
 
 pub module
 
-part audit, english, merges
+part audit, english, merges, splits
 
 import ./conditions
 import ./stages
@@ -51,9 +51,7 @@ pub fn Stemmer.stem(self, word: Str) -> Stemmed {
   }
 
   var stem: Text = word, trace = List<Step>()
-  if @protects(word) or word.char_count() < @rules.min_letters {
-    return Stemmed { word, stem, trace }
-  }
+  if @leaves_alone(word) { return Stemmed { word, stem, trace } }
 
   for at, stage in @rules.stages {
     invariant traces.fits(word, trace) and traces.replayed(word, trace) == stem
@@ -76,6 +74,10 @@ pub fn replay(word: Str, trace: [Step]) -> Text fails TraceMismatch { traces.rep
 
 pub proof fn replay_gives_the_stem(stemmer: Stemmer, word: Str) {
   claim replay(word, stemmer.stem(word).trace) == stemmer.stem(word).stem
+}
+
+fn Stemmer.leaves_alone(self, word: Str) -> Bool {
+  @protects(word) or word.char_count() < @rules.min_letters
 }
 
 fn Stemmer.step(self, stage: Size, rule: Size) -> Step {

@@ -1,0 +1,123 @@
+import stemmer { Cause, Decision, RuleTable, Split, Stemmer, Step }
+
+import ./small_world { Word, World, spell }
+
+fn split_of(take group: List<Text>, protected: [Text] = []) -> Split {
+  [split] = Stemmer(stemmer.english(), protected).audit([group]).splits else panic("not one split")
+  split
+}
+
+// Each cause, as its word, what was decided, and the stem that it would otherwise have.
+fn causes(split: Split) -> List<Text> {
+  split.causes.map(cause => {
+    decision = match cause.decision {
+      :fired(rule) => "fired -{rule.suffix}"
+      :refused(rule) => "refused -{rule.suffix}"
+      :protected => "protected"
+      :too_short => "too short"
+    }
+
+    "{cause.word} {decision} {cause.stem_otherwise}"
+  })
+}
+
+test "a split lists each stem with its words and the rules that led there" {
+  split = split_of(["running", "ran", "runs", "run", "runs"])
+  expect split.parts.map(part => part.stem) == ["run", "ran"]
+  expect split.parts.map(part => part.words) == [["running", "runs", "run"], ["ran"]]
+  expect split.parts[0].rules.map(rule => rule.suffix) == ["s", "nning"]
+  expect split.parts[1].rules.is_empty() and split.causes.is_empty()
+}
+
+test "a rule that removed too much is a cause" {
+  expect causes(split_of(["focus", "focused"])).has("focus fired -s focus")
+}
+
+test "a rule whose condition held it back is a cause" {
+  expect causes(split_of(["paint", "painter"])) == ["painter refused -er paint"]
+}
+
+test "two decisions can share the blame" {
+  expect causes(split_of(["gas", "gases"])) == ["gas fired -s gas", "gases refused -e gas"]
+}
+
+test "leaving a word alone can be a cause" {
+  expect causes(split_of(["cats", "cat"], ["cats"])) == ["cats protected cat"]
+  expect causes(split_of(["ay", "ays"])) == ["ay too short ai", "ays fired -y ay"]
+}
+
+expect Stemmer(stemmer.english()).audit([[], ["cat"], ["dog", "dogs"]]).splits.is_empty()
+
+test "exactly the groups with several stems are split" (world: World, numbers: List<[Word; 3]>) {
+  small = world.stemmer()
+  groups = numbers.map(group => group.map(word => spell(word)))
+  splits = small.audit(groups).splits
+  expect splits.map(split => split.group) == List
+    .filled_by(groups.size, at => at)
+    .filter(at => Set.of(groups[at].map(word => small.stem(word).stem)).size > 1)
+
+  for split in splits {
+    words = Set.of(groups[split.group]).keys()
+    expect split.parts.flat_map(part => part.words).sorted() == words.sorted()
+    for part in split.parts {
+      expect part.words == words.filter(word => small.stem(word).stem == part.stem)
+      steps = part.words.flat_map(word => small.stem(word).trace)
+      expect Set.of(part.rules) == Set.of(steps.filter(step => step.suffix != step.replacement))
+    }
+  }
+}
+
+// The plain model of a decision going the other way: stem the word again, by a table in which one
+// rule's condition is negated, or which leaves no word alone.
+fn reversals(small: Stemmer, word: Str) -> List<Cause> {
+  if small.protects(word) or word.size < small.rules.min_letters {
+    decision: Decision = if small.protects(word) { :protected } else { :too_short }
+    unguarded = Stemmer(RuleTable { ..small.rules, min_letters: 0 })
+    return [Cause { word, decision, stem_otherwise: unguarded.stem(word).stem }]
+  }
+
+  var found = List<Cause>()
+  for at, stage in small.rules.stages {
+    for index, rule in stage.rules {
+      var changed = copy small.rules
+      changed.stages[at].rules[index].condition = :none_of([rule.condition])
+      step = Step {
+        stage: at,
+        rule: index,
+        stage_name: stage.name,
+        suffix: rule.suffix,
+        replacement: rule.replacement,
+      }
+
+      decision: Decision = if small.stem(word).trace.has(step) {
+        :fired(step)
+      } else {
+        :refused(step)
+      }
+
+      found.push(Cause { word, decision, stem_otherwise: Stemmer(changed).stem(word).stem })
+    }
+  }
+
+  found
+}
+
+test "the causes are the decisions whose opposites would join two parts" (
+  world: World,
+  numbers: [Word; 4],
+) {
+  small = world.stemmer()
+  words = Set.of(numbers.map(word => spell(word))).keys()
+  var expected = List<Cause>()
+  for word in words {
+    stem = small.stem(word).stem
+    others = words.filter(other => small.stem(other).stem != stem)
+    within_reach = others.map(other => small.stem(other).stem)
+      + others.flat_map(other => reversals(small, other).map(cause => cause.stem_otherwise))
+
+    expected += reversals(small, word)
+      .filter(cause => cause.stem_otherwise != stem and within_reach.has(cause.stem_otherwise))
+  }
+
+  expect small.audit([words]).splits.flat_map(split => split.causes) == expected
+}
