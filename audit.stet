@@ -21,6 +21,8 @@ pub fn Stemmer.audit(self, groups: [List<Text>]) -> Audit {
   Audit { splits, wrong_merges: merges.filter_map(merge => wrong_part(merge, groups_of)) }
 }
 
+pub fn Audit.is_clean(self) -> Bool { @splits.is_empty() and @wrong_merges.is_empty() }
+
 fn wrong_part(merge: Merge, groups_of: Map<Text, List<Size>>) -> WrongMerge? {
   // Words with the same groups count once here, so that a large group isn't compared pair by pair.
   memberships = merge.branches.map(branch => Set.of(branch.words.map(word => groups_of[word])))

@@ -2,7 +2,7 @@
 
 pub module
 
-part audit, english, merges, splits
+part audit, english, merges, splits, wording
 
 import ./conditions
 import ./stages

@@ -5,10 +5,15 @@
 pub data Step { stage: Size, rule: Size, stage_name: Text, suffix: Text, replacement: Text }
 
 Step is Shown {
-  fn text(self) -> Text { "{@stage_name}: -{@suffix} > -{@replacement}" }
+  fn text(self) -> Text {
+    if not @changes_word() { return "{@stage_name}: keep -{@suffix}" }
+    if @replacement.is_empty() { return "{@stage_name}: drop -{@suffix}" }
+    if @suffix.is_empty() { return "{@stage_name}: add -{@replacement}" }
+    "{@stage_name}: -{@suffix} to -{@replacement}"
+  }
 }
 
-// This is false for a rule such as -ss > -ss, which only keeps shorter suffixes from matching.
+// This is false for a rule such as -ss to -ss, which only keeps shorter suffixes from matching.
 pub fn Step.changes_word(self) -> Bool { @suffix != @replacement }
 
 // Sorts rules into the table's order.

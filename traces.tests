@@ -11,4 +11,7 @@ test "a trace of another word is refused at the step that doesn't fit" {
   expect replay("", [step("s", "")]) fails TraceMismatch { position: 0 }
 }
 
-expect "{step("ies", "y")}" == "plural: -ies > -y"
+expect "{step("ies", "y")}" == "plural: -ies to -y"
+expect "{step("s", "")}" == "plural: drop -s"
+expect "{step("", "s")}" == "plural: add -s"
+expect "{step("ss", "ss")}" == "plural: keep -ss"

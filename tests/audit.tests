@@ -8,7 +8,7 @@ test "groups that share a stem are reported, with the rule that joined them" {
   [wrong] = audit([["cat", "cats"], ["news"], ["new"]]).wrong_merges else panic("not one merge")
   expect wrong.groups == [1, 2] and wrong.merge.stem == "new"
   expect wrong.merge.branches.map(branch => branch.words) == [["news"], ["new"]]
-  expect wrong.merge.rules().map(rule => "{rule}") == ["plural: -s > -"]
+  expect wrong.merge.rules().map(rule => "{rule}") == ["plural: drop -s"]
 }
 
 test "a rule that only merged words within a group isn't blamed" {

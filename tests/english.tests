@@ -16,10 +16,10 @@ test "a search for connections finds connected" {
 test "the trace names each rule that fired" {
   trace = Stemmer(stemmer.english()).stem("generalizations").trace
   expect trace.map(step => "{step}") == [
-    "plural: -s > -",
-    "double suffix: -ization > -ize",
-    "derivation: -alize > -al",
-    "last suffix: -al > -",
+    "plural: drop -s",
+    "double suffix: -ization to -ize",
+    "derivation: -alize to -al",
+    "last suffix: drop -al",
   ]
 }
 

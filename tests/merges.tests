@@ -5,7 +5,7 @@ import ./small_world { World, every_word, rules_that_merge }
 test "each rule lists the words that it brought together" {
   english = Stemmer(stemmer.english())
   report = english.merges(["connections", "connected", "connection", "running", "connected"])
-  expect report.map(entry => "{entry.rule}") == ["plural: -s > -", "last suffix: -ion > -"]
+  expect report.map(entry => "{entry.rule}") == ["plural: drop -s", "last suffix: drop -ion"]
   expect report[1].merges == [
     Merge {
       form: "connect",

@@ -1,0 +1,68 @@
+// Results and reports as text for people to read. None of it ends with a line break.
+part of stemmer
+
+Stemmed is Shown {
+  fn text(self) -> Text { "{@word} -> {@stem}{in_parentheses(@trace)}" }
+}
+
+RuleMerges is Shown {
+  fn text(self) -> Text {
+    var text = "{@rule}"
+    for merge in @merges {
+      words = merge.branches.map(branch => branch.words.join(", "))
+      text.add("\n  {merge.form} = {words.join(" + ")}")
+    }
+
+    text
+  }
+}
+
+Audit is Shown {
+  fn text(self) -> Text {
+    if @is_clean() { return "No group was split or wrongly merged." }
+    (@splits.map(split => "{split}") + @wrong_merges.map(wrong => "{wrong}")).join("\n")
+  }
+}
+
+Split is Shown {
+  fn text(self) -> Text {
+    var text = "Group {@group} was split:"
+    for part in @parts {
+      text.add("\n  {part.words.join(", ")} -> {part.stem}{in_parentheses(part.rules)}")
+    }
+
+    for cause in @causes { text.add("\n  {cause}") }
+    if @causes.is_empty() { text.add("\n  No single rule is to blame.") }
+    text
+  }
+}
+
+Cause is Shown {
+  fn text(self) -> Text {
+    reason = match @decision {
+      :fired(rule) => "a rule fired ({rule})"
+      :refused(rule) => "a rule refused it ({rule})"
+      :protected => "it's protected"
+      :too_short => "it's too short"
+    }
+
+    "{@word} would stem to {@stem_otherwise}, but {reason}"
+  }
+}
+
+WrongMerge is Shown {
+  fn text(self) -> Text {
+    groups = @groups.map(group => "{group}").join(", ")
+    var text = "Groups {groups} were wrongly merged as {@merge.stem}:"
+    for branch in @merge.branches {
+      how = if branch.rule is some(rule) { " ({rule})" } else { "" }
+      text.add("\n  {branch.words.join(", ")} -> {@merge.form}{how}")
+    }
+
+    text
+  }
+}
+
+fn in_parentheses(rules: [Step]) -> Text {
+  if rules.is_empty() { "" } else { " ({rules.map(rule => "{rule}").join("; ")})" }
+}
