@@ -54,7 +54,7 @@ fn Stemmer.reversals(self, stemmed: Stemmed) -> List<Cause> {
   var found = List<Cause>()
   for at, stage in @rules.stages {
     form = stemmed.form_before(at)
-    contenders = stage.contenders(form)
+    contenders = @indexed[at].contenders(form)
     accepting = contenders.filter(rule => stage.rules[rule].accepts(form, @rules.alphabet))
     for rule in contenders {
       has_fired = rule == accepting.first()
@@ -74,8 +74,9 @@ fn Stemmer.reversals(self, stemmed: Stemmed) -> List<Cause> {
 
 // Runs the stages from `first` on.
 fn Stemmer.finish(self, take form: Text, first: Size) -> Text {
-  for stage in @rules.stages[first..] {
-    if stage.choose(form, @rules.alphabet) is some(rule) { stage.rules[rule].apply(edit form) }
+  for indexed in @indexed[first..] {
+    rule = indexed.choose(form, @rules.alphabet) else continue
+    indexed.stage.rules[rule].apply(edit form)
   }
 
   form

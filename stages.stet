@@ -26,20 +26,43 @@ pub fn Rule.apply(self, edit word: Text) { traces.replace_suffix(edit word, @suf
 
 fn Rule.would_erase(self, word: Str) -> Bool { word == @suffix and @replacement.is_empty() }
 
-// Returns the position of the rule that fires on a word.
-pub fn Stage.choose(self, word: Str, alphabet: Alphabet) -> Size? {
-  claim if result is some(at) {
-    at < @rules.size
-      and @may_fire(at, word, alphabet)
-      and every earlier in 0..at { not @may_fire(earlier, word, alphabet) }
-  } else {
-    every at in 0..@rules.size { not @may_fire(at, word, alphabet) }
+// A stage, with the positions of the rules that could match a word, for each byte that it may end
+// in.
+pub type IndexedStage { pub readonly stage: Stage, by_last_byte: List<List<Size>> }
+  claim @by_last_byte.size == 256
+  claim every byte, positions in @by_last_byte { lists_rules_for(byte, positions, @stage.rules) }
+
+pub fn IndexedStage.new(stage: Stage) -> IndexedStage {
+  claim identical(result.stage, stage)
+
+  var by_last_byte = List<List<Size>>()
+  for byte in 0..256 { by_last_byte.push(rules_for(byte, stage.rules)) }
+  IndexedStage { stage, by_last_byte }
+}
+
+fn rules_for(byte: Int, rules: [Rule]) -> List<Size> {
+  claim lists_rules_for(byte, result, rules)
+
+  var positions = List<Size>()
+  for at, rule in rules {
+    invariant lists_rules_for(byte, positions, rules[..at])
+
+    if rule.suffix.is_empty() or last_byte(rule.suffix) == byte { positions.push(at) }
   }
 
-  longest = try @longest_suffix(word)
-  for at, rule in @rules {
-    invariant every earlier in 0..at { not @may_fire(earlier, word, alphabet) }
+  positions
+}
 
+// Only an empty suffix matches an empty word, and those are listed for every byte, so any will do.
+fn last_byte(text: Str) -> u8 { text.bytes.last() else 0 }
+
+// Returns the position of the rule that fires on a word.
+pub fn IndexedStage.choose(self, word: Str, alphabet: Alphabet) -> Size? {
+  claim @stage.is_choice(result, word, alphabet)
+
+  longest = try @longest_suffix(word)
+  for at in @by_last_byte[last_byte(word)] {
+    rule = @stage.rules[at]
     if rule.suffix.size == longest and rule.accepts(word, alphabet) { return at }
   }
 
@@ -47,35 +70,64 @@ pub fn Stage.choose(self, word: Str, alphabet: Alphabet) -> Size? {
 }
 
 // Returns the positions of the rules that only their conditions could keep from firing, in order.
-pub fn Stage.contenders(self, word: Str) -> List<Size> {
+pub fn IndexedStage.contenders(self, word: Str) -> List<Size> {
   longest = @longest_suffix(word) else return []
-  var found = List<Size>()
-  for at, rule in @rules {
-    if rule.suffix.size == longest and word.ends_with(rule.suffix) and not rule.would_erase(word) {
-      found.push(at)
-    }
-  }
-
-  found
+  @by_last_byte[last_byte(word)].filter(at => {
+    rule = @stage.rules[at]
+    rule.suffix.size == longest and word.ends_with(rule.suffix) and not rule.would_erase(word)
+  })
 }
 
 // Returns the size of the longest suffix that matches. Of two suffixes of one word, the one with
 // more bytes also has more letters.
-fn Stage.longest_suffix(self, word: Str) -> Size? {
-  claim every rule in @rules {
+fn IndexedStage.longest_suffix(self, word: Str) -> Size? {
+  claim every rule in @stage.rules {
     if word.ends_with(rule.suffix) { result is some(size) and rule.suffix.size <= size }
   }
 
   claim if result is some(size) {
-    any rule in @rules { word.ends_with(rule.suffix) and rule.suffix.size == size }
+    any rule in @stage.rules { word.ends_with(rule.suffix) and rule.suffix.size == size }
+  }
+
+  candidates = @by_last_byte[last_byte(word)]
+  prove every at, rule in @stage.rules {
+    if word.ends_with(rule.suffix) { candidates.has(at) }
   }
 
   var longest: Size? = none
-  for rule in @rules {
-    if word.ends_with(rule.suffix) { longest = max(rule.suffix.size, longest else 0) }
+  for done, at in candidates {
+    invariant every earlier in candidates[..done] {
+      if word.ends_with(@stage.rules[earlier].suffix) {
+        longest is some(size) and @stage.rules[earlier].suffix.size <= size
+      }
+    }
+
+    suffix = @stage.rules[at].suffix
+    if word.ends_with(suffix) { longest = max(suffix.size, longest else 0) }
   }
 
   longest
+}
+
+// Whether the positions are in order, and include every rule that could match a word that ends in
+// this byte.
+spec fn lists_rules_for(byte: Int, positions: [Size], rules: [Rule]) -> Bool {
+  (every i, at in positions {
+    at < rules.size and every j in 0..i { positions[j] < at }
+  })
+    and every at, rule in rules {
+      if rule.suffix.size == 0 or rule.suffix[rule.suffix.size - 1] == byte { positions.has(at) }
+    }
+}
+
+// Whether `choice` is the first rule that may fire, or is none and no rule may.
+pub spec fn Stage.is_choice(self, choice: Size?, word: Str, alphabet: Alphabet) -> Bool {
+  if choice is some(at) {
+    @may_fire(at, word, alphabet)
+      and every earlier in 0..at { not @may_fire(earlier, word, alphabet) }
+  } else {
+    every at in 0..@rules.size { not @may_fire(at, word, alphabet) }
+  }
 }
 
 // Whether a rule accepts the word, and no rule of the stage matches a longer suffix.

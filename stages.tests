@@ -1,5 +1,5 @@
 fn chosen(word: Str, take rules: List<Rule>) -> Size? {
-  Stage { name: "test", rules }.choose(word, Alphabet {})
+  IndexedStage(Stage { name: "test", rules }).choose(word, Alphabet {})
 }
 
 test "the longest suffix wins, in whatever order the rules are" {
@@ -33,5 +33,5 @@ test "a rule may replace a whole word, but not with nothing" {
 
 test "an empty suffix matches when no other does" {
   rules: List<Rule> = [Rule { suffix: "", replacement: "e" }, Rule { suffix: "s" }]
-  expect chosen("cat", rules) == 0 and chosen("cats", rules) == 1
+  expect chosen("cat", rules) == 0 and chosen("cats", rules) == 1 and chosen("", rules) == 0
 }

@@ -5,7 +5,7 @@ pub module
 part audit, english, merges, splits, wording
 
 import ./conditions
-import ./stages
+import ./stages { IndexedStage }
 import ./traces
 
 pub type Alphabet = conditions.Alphabet
@@ -23,7 +23,13 @@ pub data RuleTable {
   min_letters: Size = 1,  // A word with fewer letters is left alone.
 }
 
-pub type Stemmer { pub readonly rules: RuleTable, protected: Set<Text> }
+pub type Stemmer {
+  pub readonly rules: RuleTable,
+  indexed: List<IndexedStage>,
+  protected: Set<Text>,
+}
+  claim @indexed.size == @rules.stages.size
+  claim every at, indexed in @indexed { identical(indexed.stage, @rules.stages[at]) }
 
 // A word, its stem, and the rules that fired on the way, in order.
 pub data Stemmed { word: Text, stem: Text, trace: List<Step> }
@@ -33,7 +39,8 @@ pub fn Stemmer.new(take rules: RuleTable, take protected: List<Text> = []) -> St
   claim result.rules == old rules
   claim every word: Text { result.protects(word) == (old protected).has(word) }
 
-  Stemmer { rules, protected: Set.of(protected) }
+  indexed = rules.stages.map(stage => IndexedStage(stage))
+  Stemmer { rules, indexed, protected: Set.of(protected) }
 }
 
 pub fn Stemmer.protects(self, word: Str) -> Bool { @protected.has(word) }
@@ -53,7 +60,7 @@ pub fn Stemmer.stem(self, word: Str) -> Stemmed {
   var stem: Text = word, trace = List<Step>()
   if @leaves_alone(word) { return Stemmed { word, stem, trace } }
 
-  for at, stage in @rules.stages {
+  for at, stage in @indexed {
     invariant traces.fits(word, trace) and traces.replayed(word, trace) == stem
     invariant if not word.is_empty() { not stem.is_empty() }
     invariant every step in trace { step.stage < at }
@@ -98,19 +105,19 @@ pub spec fn Stemmer.follows_rules(self, word: [u8], trace: [Step], count: Int) -
   earlier = if has_fired { trace[..trace.size - 1] } else { trace }
   @follows_rules(word, earlier, count - 1) and every form: Text {
     if form == traces.replayed(word, earlier) {
-      if stage.choose(form, @rules.alphabet) is some(chosen) {
-        has_fired and is_step_of(trace[trace.size - 1], stage, chosen)
+      if has_fired {
+        step = trace[trace.size - 1]
+        stage.is_choice(step.rule, form, @rules.alphabet) and is_step_of(step, stage)
       } else {
-        not has_fired
+        stage.is_choice(none, form, @rules.alphabet)
       }
     }
   }
 }
 
-spec fn is_step_of(step: Step, stage: Stage, rule: Int) -> Bool {
-  step.rule == rule
+spec fn is_step_of(step: Step, stage: Stage) -> Bool {
+  stage.rules.get(step.rule) is some(rule)
     and step.stage_name == stage.name
-    and rule < stage.rules.size
-    and step.suffix == stage.rules[rule].suffix
-    and step.replacement == stage.rules[rule].replacement
+    and step.suffix == rule.suffix
+    and step.replacement == rule.replacement
 }
