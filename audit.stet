@@ -11,8 +11,18 @@ pub data WrongMerge { groups: List<Size>, merge: Merge }
 // Two words belong together if some group has both. A word may be in several groups, as "leaves"
 // may be with "leaf" and with "leave", and that doesn't make those two belong together.
 pub fn Stemmer.audit(self, groups: [List<Text>]) -> Audit {
+  claim every split in result.splits { split.group < groups.size }
+  claim every at, group in groups {
+    @keeps_together(group) == not any split in result.splits { split.group == at }
+  }
+
   var splits = List<Split>(), groups_of = Map<Text, List<Size>>()
   for at, group in groups {
+    invariant every split in splits { split.group < at }
+    invariant every done in 0..at {
+      @keeps_together(groups[done]) == not any split in splits { split.group == done }
+    }
+
     if @find_split(at, group) is some(split) { splits.push(split) }
     for word in Set.of(group) { groups_of.get_or_insert(word, []).push(at) }
   }
@@ -47,4 +57,11 @@ fn meets_stranger(groups: [Size], own_branch: Size, memberships: [Set<List<Size>
   }
 
   false
+}
+
+// Whether all of the words get one stem.
+pub spec fn Stemmer.keeps_together(self, words: [Text]) -> Bool {
+  every first in words {
+    every second in words { @stem(first).stem == @stem(second).stem }
+  }
 }

@@ -16,6 +16,9 @@ pub data Cause { word: Text, decision: Decision, stem_otherwise: Text }
 pub type Decision = fired(Step) | refused(Step) | protected | too_short
 
 fn Stemmer.find_split(self, group: Size, words: [Text]) -> Split? {
+  claim (result is none) == @keeps_together(words)
+  claim if result is some(split) { split.group == group }
+
   members = Set.of(words).map(word => @stem(word))
   if members.all(member => member.stem == members[0].stem) { return none }
   parts = members.group_by(member => member.stem).map((stem, family) => part_of(stem, family))
