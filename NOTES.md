@@ -20,3 +20,12 @@
 
 ## Other rules
 - The English table doesn't undouble "yy" before -ed or -ing, as Porter's own code can.
+- The English table counts capital vowels as vowels, so "Agreed" gives "Agre". Its suffixes are in
+  lower case, so "CONNECTIONS" is left alone. Accented letters, digits and apostrophes are consonants.
+- The empty word is its own stem. Only a table with `min_letters: 0` can add to it.
+- A suffix may be the whole word, as in "went" to "go". It may also be empty, and then matches when
+  no other does.
+- A rule that changes nothing, such as -ss to -ss, is in the trace, but isn't listed as a rule that
+  merged words or led to a stem.
+- A word that's repeated in a list or a group counts once.
+- A split's cause says "protected" for a word that's both protected and too short.
