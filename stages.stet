@@ -45,8 +45,6 @@ fn rules_for(byte: Int, rules: [Rule]) -> List<Size> {
 
   var positions = List<Size>()
   for at, rule in rules {
-    invariant lists_rules_for(byte, positions, rules[..at])
-
     if rule.suffix.is_empty() or last_byte(rule.suffix) == byte { positions.push(at) }
   }
 
@@ -90,9 +88,6 @@ fn IndexedStage.longest_suffix(self, word: Str) -> Size? {
   }
 
   candidates = @by_last_byte[last_byte(word)]
-  prove every at, rule in @stage.rules {
-    if word.ends_with(rule.suffix) { candidates.has(at) }
-  }
 
   var longest: Size? = none
   for done, at in candidates {

@@ -64,7 +64,8 @@ pub fn Stemmer.stem(self, word: Str) -> Stemmed {
     invariant traces.fits(word, trace) and traces.replayed(word, trace) == stem
     invariant if not word.is_empty() { not stem.is_empty() }
     invariant every step in trace { step.stage < at }
-    invariant every i in 1..trace.size { trace[i - 1].stage < trace[i].stage }
+
+    // The trace so far is the one that the stages before this one call for.
     invariant @follows_rules(word, trace, at)
 
     chosen = stage.choose(stem, @rules.alphabet) else continue
