@@ -1,0 +1,62 @@
+// Which rules an audit blames for a split. splits.tests compares the causes with a model.
+import stemmer { Rule, RuleTable, Stage, Stemmer }
+
+fn one_stage(take rules: List<Rule>) -> RuleTable {
+  RuleTable { stages: [Stage { name: "plural", rules }] }
+}
+
+// The table in README.md.
+fn plurals() -> RuleTable {
+  one_stage([
+    Rule { suffix: "ies", replacement: "y", condition: :letters_at_least(2) },
+    Rule { suffix: "ss", replacement: "ss" },
+    Rule { suffix: "s", condition: :has_vowel },
+  ])
+}
+
+fn causes(rules: RuleTable, take group: List<Text>) -> List<Text> {
+  Stemmer(rules).audit([group]).splits.flat_map(split => split.causes.map(cause => "{cause}"))
+}
+
+test "a rule that fired can be in the way of a shorter one" {
+  expect "{Stemmer(plurals()).audit([["movie", "movies"]])}" == """
+    Group 0 was split:
+      movie -> movie
+      movies -> movy (plural: -ies to -y)
+      movies would stem to movie, but a rule was in the way (plural: -ies to -y)
+    """
+}
+
+test "a rule that was refused can be in the way" {
+  expect causes(plurals(), ["tie", "ties"])
+    == ["ties would stem to tie, but a rule was in the way (plural: -ies to -y)"]
+}
+
+test "a rule that changes nothing can be in the way" {
+  rules = one_stage([Rule { suffix: "us", replacement: "us" }, Rule { suffix: "s" }])
+  expect causes(rules, ["menu", "menus"])
+    == ["menus would stem to menu, but a rule was in the way (plural: keep -us)"]
+}
+
+test "English's rules for doubled letters can be in the way" {
+  expect causes(stemmer.english(), ["add", "added"])
+    == ["added would stem to add, but a rule was in the way (participle: -dded to -d)"]
+
+  expect causes(stemmer.english(), ["staff", "staffed", "staffing"]) == [
+    "staffed would stem to staff, but a rule was in the way (participle: -ffed to -f)",
+    "staffing would stem to staff, but a rule was in the way (participle: -ffing to -f)",
+  ]
+}
+
+test "a rule that fired isn't listed again for the same word and stem" {
+  expect causes(stemmer.english(), ["gas", "gases"]) == [
+    "gas would stem to gas, but a rule fired (plural: drop -s)",
+    "gases would stem to gas, but a rule refused it (final e: drop -e)",
+  ]
+}
+
+test "no rule is blamed if none would join the words" {
+  audit = Stemmer(stemmer.english()).audit([["run", "running", "ran"]])
+  expect audit.splits.map(split => split.causes.size) == [0]
+  expect "{audit}".ends_with("\n  No single rule is to blame.")
+}
