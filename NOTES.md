@@ -1,15 +1,11 @@
 # Notes
 
 ## Open questions
-- **If the longest matching suffix fails its condition, may a shorter one fire?** We say no, as
-  Porter's algorithm does: the stage leaves the word alone. Otherwise "feed", which the rule for
-  -eed refuses, would lose -ed and become "fe".
-- **Which rule "split" a group?** Its words were different from the start, so often no rule parted
-  them, as with "run" and "ran". We list the rules that led to each stem, and blame a rule only if
-  deciding it the other way would have brought words together.
+None.
 
 ## Rules that must always hold
 1. At most one rule fires in each stage, and no rule of that stage has a longer suffix that matches.
+   So when the longest matching suffix is refused, no shorter one fires.
 2. A rule fires only if its condition holds of the letters that remain.
 3. A protected word comes back untouched.
 4. No word is reduced to nothing.
@@ -17,6 +13,9 @@
 6. A group is reported as split exactly when its words get different stems.
 7. Words that share a stem but no group are always reported as wrongly merged, with the rule that
    brought them together, and no others are.
+8. If taking one rule out of the table would give two words in different parts of a split the same
+   stem, that split names that rule as a cause.
+9. Every cause is true: the change that it names does give that word that stem.
 
 ## Other rules
 - The English table doesn't undouble "yy" before -ed or -ing, as Porter's own code can.

@@ -1,5 +1,7 @@
 // Which rules an audit blames for a split. splits.tests compares the causes with a model.
-import stemmer { Rule, RuleTable, Stage, Stemmer }
+import stemmer { Cause, Rule, RuleTable, Stage, Stemmer, Step }
+
+import ./small_world { World, every_word, steps_of, without }
 
 fn one_stage(take rules: List<Rule>) -> RuleTable {
   RuleTable { stages: [Stage { name: "plural", rules }] }
@@ -59,4 +61,28 @@ test "no rule is blamed if none would join the words" {
   audit = Stemmer(stemmer.english()).audit([["run", "running", "ran"]])
   expect audit.splits.map(split => split.causes.size) == [0]
   expect "{audit}".ends_with("\n  No single rule is to blame.")
+}
+
+fn rule_of(cause: Cause) -> Step? {
+  match cause.decision {
+    :fired(rule) | :refused(rule) => rule
+    :protected | :too_short => none
+  }
+}
+
+// Each pair is audited alone, so that no third word can get the rule named for it.
+test "a split names every rule whose removal would join two of its words" (world: World) {
+  small = world.stemmer()
+  for rule in steps_of(small) {
+    changed = without(small, rule)
+    for _, joined in every_word().group_by(word => changed.stem(word).stem) {
+      for at, first in joined {
+        for second in joined[at + 1..] {
+          for split in small.audit([[first, second]]).splits {
+            expect split.causes.filter_map(cause => rule_of(cause)).has(rule)
+          }
+        }
+      }
+    }
+  }
 }

@@ -18,6 +18,26 @@ pub fn World.stemmer(self) -> Stemmer {
   Stemmer(RuleTable { stages, min_letters }, @protected.map(word => spell(word)))
 }
 
+// Every rule of the table, in order.
+pub fn steps_of(small: Stemmer) -> List<Step> {
+  var steps = List<Step>()
+  for at, stage in small.rules.stages {
+    for index, rule in stage.rules {
+      Rule { suffix, replacement, .. } = rule
+      steps.push(Step { stage: at, rule: index, stage_name: stage.name, suffix, replacement })
+    }
+  }
+
+  steps
+}
+
+// The same stemmer, with one rule taken out of its table.
+pub fn without(small: Stemmer, step: Step) -> Stemmer {
+  var changed = copy small.rules
+  _ = changed.stages[step.stage].rules.remove(step.rule)
+  Stemmer(changed, every_word().filter(word => small.protects(word)))
+}
+
 fn SmallRule.spelled(self) -> Rule {
   condition: Condition = match @guard {
     :always => :always
