@@ -1,7 +1,14 @@
 # Notes
 
 ## Open questions
-None.
+- **What's the true cause for a word that's both protected and too short?** It has one cause,
+  "protected", whose stem is the one that the word would get if it weren't left alone at all.
+  Unprotecting it isn't enough to get that stem, so rule 9 holds of it only if the cause stands for
+  both. We keep it, since the owner asked that no existing cause change.
+- **Is a rule that fired or refused a cause if it only meets a rule that's in the way?** We say yes,
+  and likewise for a word that's left alone. In English, "discus" would keep its -s if drop -s
+  didn't fire, and "discuss" would stem to "discus" without keep -ss. Both are listed, since neither
+  change joins the words alone.
 
 ## Rules that must always hold
 1. At most one rule fires in each stage, and no rule of that stage has a longer suffix that matches.
@@ -27,4 +34,5 @@ None.
 - A rule that changes nothing, such as -ss to -ss, is in the trace, but isn't listed as a rule that
   merged words or led to a stem.
 - A word that's repeated in a list or a group counts once.
-- A split's cause says "protected" for a word that's both protected and too short.
+- A split's causes are in the order of its group's words, and then of the table. A rule that's a
+  cause twice for one word, with different stems, is listed as fired or refused first.

@@ -92,7 +92,8 @@ Both reports are also plain data, whose fields are described in merges.stet, aud
 
 - A rule **merges** two words if it changes one of them in the stage where they come together for good.
 - A merge is **wrong** if no group has both words. A word may be in several groups.
-- A group is **split** if its words get more than one stem. Each stem is listed with the rules that led to it. The `causes` are the decisions that kept words apart: a rule that fired or refused, or a word that was protected or too short. Reversing one, for one word or for each of two, would give them the same stem. "run" and "ran" have no such cause.
+- A group is **split** if its words get more than one stem. Each stem is listed with the rules that led to it. The `causes` are the decisions that kept words apart: a rule that fired, refused or was in the way, or a word that was protected or too short. Reversing one, for one word or for each of two, would give them the same stem. "run" and "ran" have no such cause.
+- A rule is **in the way** (`:in_the_way`) if its suffix kept a shorter one from being tried, whether it fired, was refused or changes nothing. To reverse that is to take the rule out of the table. With the plural table above, "movie" and "movies" give `movies would stem to movie, but a rule was in the way (plural: -ies to -y)`. If the rule is already a cause for that word and stem, as one that fired or refused, it isn't listed again.
 
 On one core, English takes about 0.4 s for a million words, and an audit of a million takes about 10 s and 1 GB.
 
@@ -108,4 +109,5 @@ For every table and word, in any call that returns:
 - What each condition means.
 - That the English table is Porter's. The tests compare 365 words with SQLite's Porter stemmer.
 - Which words each rule merges, the wrong merges, and a split's parts and causes. These are compared with slow, plain models on generated tables.
+- That every cause is true, and that a split names each rule whose removal would join two of its parts. The tests change those tables, and stem the words again.
 - The wording of the reports.

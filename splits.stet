@@ -13,7 +13,16 @@ pub data Part { stem: Text, words: List<Text>, rules: List<Step> }
 pub data Cause { word: Text, decision: Decision, stem_otherwise: Text }
 
 // A rule refuses a word if it has the longest matching suffix, but its condition doesn't hold.
-pub type Decision = fired(Step) | refused(Step) | protected | too_short
+// A rule is in the way if its suffix keeps a shorter one from being tried, whether it fires or not,
+// and then `stem_otherwise` is the stem by a table without that rule.
+pub type Decision = fired(Step) | refused(Step) | in_the_way(Step) | protected | too_short
+
+fn Cause.rule(self) -> Step? {
+  match @decision {
+    :fired(rule) | :refused(rule) | :in_the_way(rule) => rule
+    :protected | :too_short => none
+  }
+}
 
 fn Stemmer.find_split(self, group: Size, words: [Text]) -> Split? {
   claim (result is none) == @keeps_together(words)
@@ -60,6 +69,7 @@ fn Stemmer.reversals(self, stemmed: Stemmed) -> List<Cause> {
     contenders = @indexed[at].contenders(form)
     accepting = contenders.filter(rule => stage.rules[rule].accepts(form, @rules.alphabet))
     for rule in contenders {
+      if stage.rules[rule].would_erase(form) { continue }  // No condition could let it fire.
       has_fired = rule == accepting.first()
       step = @step(at, rule)
       var otherwise = copy form
@@ -69,6 +79,18 @@ fn Stemmer.reversals(self, stemmed: Stemmed) -> List<Cause> {
       decision: Decision = if has_fired { :fired(step) } else { :refused(step) }
       found.push(Cause { word, decision, stem_otherwise: @finish(otherwise, at + 1) })
       if has_fired { break }
+    }
+
+    // If several rules have the longest suffix, taking one out is no different from its not firing.
+    [only] = contenders else continue
+    shorter = @indexed[at].choose(form, @rules.alphabet, without: only) else continue
+    var otherwise = copy form
+    stage.rules[shorter].apply(edit otherwise)
+
+    step = @step(at, only)
+    stem_otherwise = @finish(otherwise, at + 1)
+    if not found.any(cause => cause.rule() == step and cause.stem_otherwise == stem_otherwise) {
+      found.push(Cause { word, decision: :in_the_way(step), stem_otherwise })
     }
   }
 

@@ -24,7 +24,9 @@ pub fn Rule.accepts(self, word: Str, alphabet: Alphabet) -> Bool {
 
 pub fn Rule.apply(self, edit word: Text) { traces.replace_suffix(edit word, @suffix, @replacement) }
 
-fn Rule.would_erase(self, word: Str) -> Bool { word == @suffix and @replacement.is_empty() }
+internal fn Rule.would_erase(self, word: Str) -> Bool {
+  word == @suffix and @replacement.is_empty()
+}
 
 // A stage, with the positions of the rules that could match a word, for each byte that it may end
 // in.
@@ -54,37 +56,47 @@ fn rules_for(byte: Int, rules: [Rule]) -> List<Size> {
 // Only an empty suffix matches an empty word, and those are listed for every byte, so any will do.
 fn last_byte(text: Str) -> u8 { text.bytes.last() else 0 }
 
-// Returns the position of the rule that fires on a word.
-pub fn IndexedStage.choose(self, word: Str, alphabet: Alphabet) -> Size? {
-  claim @stage.is_choice(result, word, alphabet)
+// Returns the position of the rule that fires on a word, or that would if the stage didn't have the
+// rule at `without`. This and `longest_suffix` are inline so that stemming doesn't pay for that.
+pub inline fn IndexedStage.choose(
+  self,
+  word: Str,
+  alphabet: Alphabet,
+  without: Size? = none,
+) -> Size? {
+  claim @stage.is_choice(result, word, alphabet, without)
 
-  longest = try @longest_suffix(word)
+  longest = try @longest_suffix(word, without)
   for at in @by_last_byte[last_byte(word)] {
     rule = @stage.rules[at]
-    if rule.suffix.size == longest and rule.accepts(word, alphabet) { return at }
+    if rule.suffix.size == longest and at != without and rule.accepts(word, alphabet) { return at }
   }
 
   none
 }
 
-// Returns the positions of the rules that only their conditions could keep from firing, in order.
+// Returns the positions of the rules with the longest matching suffix, in order.
 pub fn IndexedStage.contenders(self, word: Str) -> List<Size> {
-  longest = @longest_suffix(word) else return []
+  longest = @longest_suffix(word, none) else return []
   @by_last_byte[last_byte(word)].filter(at => {
     rule = @stage.rules[at]
-    rule.suffix.size == longest and word.ends_with(rule.suffix) and not rule.would_erase(word)
+    rule.suffix.size == longest and word.ends_with(rule.suffix)
   })
 }
 
 // Returns the size of the longest suffix that matches. Of two suffixes of one word, the one with
 // more bytes also has more letters.
-fn IndexedStage.longest_suffix(self, word: Str) -> Size? {
-  claim every rule in @stage.rules {
-    if word.ends_with(rule.suffix) { result is some(size) and rule.suffix.size <= size }
+inline fn IndexedStage.longest_suffix(self, word: Str, without: Size?) -> Size? {
+  claim every at, rule in @stage.rules {
+    if at != without and word.ends_with(rule.suffix) {
+      result is some(size) and rule.suffix.size <= size
+    }
   }
 
   claim if result is some(size) {
-    any rule in @stage.rules { word.ends_with(rule.suffix) and rule.suffix.size == size }
+    any at, rule in @stage.rules {
+      at != without and word.ends_with(rule.suffix) and rule.suffix.size == size
+    }
   }
 
   candidates = @by_last_byte[last_byte(word)]
@@ -92,13 +104,13 @@ fn IndexedStage.longest_suffix(self, word: Str) -> Size? {
   var longest: Size? = none
   for done, at in candidates {
     invariant every earlier in candidates[..done] {
-      if word.ends_with(@stage.rules[earlier].suffix) {
+      if earlier != without and word.ends_with(@stage.rules[earlier].suffix) {
         longest is some(size) and @stage.rules[earlier].suffix.size <= size
       }
     }
 
     suffix = @stage.rules[at].suffix
-    if word.ends_with(suffix) { longest = max(suffix.size, longest else 0) }
+    if word.ends_with(suffix) and at != without { longest = max(suffix.size, longest else 0) }
   }
 
   longest
@@ -116,18 +128,30 @@ spec fn lists_rules_for(byte: Int, positions: [Size], rules: [Rule]) -> Bool {
 }
 
 // Whether `choice` is the first rule that may fire, or is none and no rule may.
-pub spec fn Stage.is_choice(self, choice: Size?, word: Str, alphabet: Alphabet) -> Bool {
+pub spec fn Stage.is_choice(
+  self,
+  choice: Size?,
+  word: Str,
+  alphabet: Alphabet,
+  without: Size?,
+) -> Bool {
   if choice is some(at) {
-    @may_fire(at, word, alphabet)
-      and every earlier in 0..at { not @may_fire(earlier, word, alphabet) }
+    @may_fire(at, word, alphabet, without)
+      and every earlier in 0..at { not @may_fire(earlier, word, alphabet, without) }
   } else {
-    every at in 0..@rules.size { not @may_fire(at, word, alphabet) }
+    every at in 0..@rules.size { not @may_fire(at, word, alphabet, without) }
   }
 }
 
-// Whether a rule accepts the word, and no rule of the stage matches a longer suffix.
-pub spec fn Stage.may_fire(self, at: Int, word: Str, alphabet: Alphabet) -> Bool {
-  0 <= at < @rules.size and @rules[at].accepts(word, alphabet) and every other in @rules {
-    if word.ends_with(other.suffix) { other.suffix.size <= @rules[at].suffix.size }
-  }
+// Whether a rule accepts the word, and no rule of the stage matches a longer suffix. The rule at
+// `without` doesn't count.
+pub spec fn Stage.may_fire(self, at: Int, word: Str, alphabet: Alphabet, without: Size?) -> Bool {
+  0 <= at < @rules.size
+    and at != without
+    and @rules[at].accepts(word, alphabet)
+    and every other_at, other in @rules {
+      if other_at != without and word.ends_with(other.suffix) {
+        other.suffix.size <= @rules[at].suffix.size
+      }
+    }
 }

@@ -108,9 +108,9 @@ pub spec fn Stemmer.follows_rules(self, word: [u8], trace: [Step], count: Int) -
     if form == traces.replayed(word, earlier) {
       if has_fired {
         step = trace[trace.size - 1]
-        stage.is_choice(step.rule, form, @rules.alphabet) and is_step_of(step, stage)
+        stage.is_choice(step.rule, form, @rules.alphabet, without: none) and is_step_of(step, stage)
       } else {
-        stage.is_choice(none, form, @rules.alphabet)
+        stage.is_choice(none, form, @rules.alphabet, without: none)
       }
     }
   }

@@ -42,6 +42,7 @@ Cause is Shown {
     reason = match @decision {
       :fired(rule) => "a rule fired ({rule})"
       :refused(rule) => "a rule refused it ({rule})"
+      :in_the_way(rule) => "a rule was in the way ({rule})"
       :protected => "it's protected"
       :too_short => "it's too short"
     }

@@ -57,6 +57,35 @@ test "a rule that fired isn't listed again for the same word and stem" {
   ]
 }
 
+test "a rule that was refused isn't listed again for the same word and stem" {
+  rules = one_stage([
+    Rule { suffix: "ies", replacement: "ie", condition: :letters_at_least(2) },
+    Rule { suffix: "s" },
+  ])
+
+  expect causes(rules, ["tie", "ties"])
+    == ["ties would stem to tie, but a rule refused it (plural: -ies to -ie)"]
+}
+
+test "a rule that would leave nothing can't fire, but can be in the way" {
+  rules = one_stage([Rule { suffix: "ies" }, Rule { suffix: "s" }])
+  expect causes(rules, ["ie", "ies"])
+    == ["ies would stem to ie, but a rule was in the way (plural: drop -ies)"]
+}
+
+test "a rule that's in the way can share the blame with another word's refusal" {
+  rules = one_stage([
+    Rule { suffix: "ies", replacement: "y" },
+    Rule { suffix: "s" },
+    Rule { suffix: "d", condition: :measure_at_least(1) },
+  ])
+
+  expect causes(rules, ["ties", "tied"]) == [
+    "ties would stem to tie, but a rule was in the way (plural: -ies to -y)",
+    "tied would stem to tie, but a rule refused it (plural: drop -d)",
+  ]
+}
+
 test "no rule is blamed if none would join the words" {
   audit = Stemmer(stemmer.english()).audit([["run", "running", "ran"]])
   expect audit.splits.map(split => split.causes.size) == [0]
@@ -65,7 +94,7 @@ test "no rule is blamed if none would join the words" {
 
 fn rule_of(cause: Cause) -> Step? {
   match cause.decision {
-    :fired(rule) | :refused(rule) => rule
+    :fired(rule) | :refused(rule) | :in_the_way(rule) => rule
     :protected | :too_short => none
   }
 }

@@ -38,6 +38,14 @@ pub fn without(small: Stemmer, step: Step) -> Stemmer {
   Stemmer(changed, every_word().filter(word => small.protects(word)))
 }
 
+// The same stemmer, with one rule's condition negated.
+pub fn negating(small: Stemmer, step: Step) -> Stemmer {
+  var changed = copy small.rules
+  edit rule = changed.stages[step.stage].rules[step.rule]
+  rule.condition = :none_of([rule.condition])
+  Stemmer(changed, every_word().filter(word => small.protects(word)))
+}
+
 fn SmallRule.spelled(self) -> Rule {
   condition: Condition = match @guard {
     :always => :always

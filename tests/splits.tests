@@ -1,6 +1,6 @@
-import stemmer { Cause, Decision, RuleTable, Split, Stemmer, Step }
+import stemmer { Cause, Decision, RuleTable, Split, Stemmer }
 
-import ./small_world { Word, World, spell }
+import ./small_world { Word, World, negating, spell, steps_of, without }
 
 fn split_of(take group: List<Text>, protected: [Text] = []) -> Split {
   [split] = Stemmer(stemmer.english(), protected).audit([group]).splits else panic("not one split")
@@ -13,6 +13,7 @@ fn causes(split: Split) -> List<Text> {
     decision = match cause.decision {
       :fired(rule) => "fired -{rule.suffix}"
       :refused(rule) => "refused -{rule.suffix}"
+      :in_the_way(rule) => "in the way -{rule.suffix}"
       :protected => "protected"
       :too_short => "too short"
     }
@@ -46,6 +47,10 @@ test "leaving a word alone can be a cause" {
   expect causes(split_of(["ay", "ays"])) == ["ay too short ai", "ays fired -y ay"]
 }
 
+test "a word that's both protected and too short has one cause for the two" {
+  expect causes(split_of(["ay", "ays"], ["ay"])) == ["ay protected ai", "ays fired -y ay"]
+}
+
 expect Stemmer(stemmer.english()).audit([[], ["cat"], ["dog", "dogs"]]).splits.is_empty()
 
 test "exactly the groups with several stems are split" (world: World, numbers: List<[Word; 3]>) {
@@ -68,7 +73,7 @@ test "exactly the groups with several stems are split" (world: World, numbers: L
 }
 
 // The plain model of a decision going the other way: stem the word again, by a table in which one
-// rule's condition is negated, or which leaves no word alone.
+// rule's condition is negated, or which lacks one rule, or which leaves no word alone.
 fn reversals(small: Stemmer, word: Str) -> List<Cause> {
   if small.protects(word) or word.size < small.rules.min_letters {
     decision: Decision = if small.protects(word) { :protected } else { :too_short }
@@ -77,25 +82,19 @@ fn reversals(small: Stemmer, word: Str) -> List<Cause> {
   }
 
   var found = List<Cause>()
-  for at, stage in small.rules.stages {
-    for index, rule in stage.rules {
-      var changed = copy small.rules
-      changed.stages[at].rules[index].condition = :none_of([rule.condition])
-      step = Step {
-        stage: at,
-        rule: index,
-        stage_name: stage.name,
-        suffix: rule.suffix,
-        replacement: rule.replacement,
-      }
+  for step in steps_of(small) {
+    decision: Decision = if small.stem(word).trace.has(step) {
+      :fired(step)
+    } else {
+      :refused(step)
+    }
 
-      decision: Decision = if small.stem(word).trace.has(step) {
-        :fired(step)
-      } else {
-        :refused(step)
-      }
+    if_negated = negating(small, step).stem(word).stem
+    found.push(Cause { word, decision, stem_otherwise: if_negated })
 
-      found.push(Cause { word, decision, stem_otherwise: Stemmer(changed).stem(word).stem })
+    if_removed = without(small, step).stem(word).stem
+    if if_removed != if_negated {
+      found.push(Cause { word, decision: :in_the_way(step), stem_otherwise: if_removed })
     }
   }
 
