@@ -100,13 +100,13 @@ On one core, English takes about 0.4 s for a million words, and an audit of a mi
 ## What's proved
 For every table and word, in any call that returns:
 - At most one rule fires in each stage. It's the first that has the longest matching suffix, whose condition holds, and that leaves some letters. If there's such a rule, it does fire, unless the word is protected or too short. The trace lists exactly those rules.
+- Each condition means what the table above says, in any alphabet, and whatever a letter's size in bytes.
 - A protected word comes back untouched, with an empty trace.
 - A word that isn't empty never gets an empty stem.
 - Replaying a word's trace on it succeeds, and gives exactly its stem.
 - An audit reports a group as split exactly when two of its words get different stems.
 
 ## What's only tested
-- What each condition means.
 - That the English table is Porter's. The tests compare 365 words with SQLite's Porter stemmer.
 - Which words each rule merges, the wrong merges, and a split's parts and causes. These are compared with slow, plain models on generated tables.
 - That every cause is true, and that a split names each rule whose removal would join two of its parts. The tests change those tables, and stem the words again.
