@@ -99,7 +99,11 @@ fn Stemmer.reversals(self, stemmed: Stemmed) -> List<Cause> {
 
 // Runs the stages from `first` on.
 fn Stemmer.finish(self, take form: Text, first: Size) -> Text {
-  for indexed in @indexed[first..] {
+  claim result == @rules.run(old form, first, @rules.stages.size)
+
+  for done, indexed in @indexed[first..] {
+    invariant form == @rules.run(old form, first, first + done)
+
     rule = indexed.choose(form, @rules.alphabet) else continue
     indexed.stage.rules[rule].apply(edit form)
   }

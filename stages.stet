@@ -13,16 +13,17 @@ pub data Stage { name: Text, rules: List<Rule> }
 
 // Whether the word has the suffix, meets the condition, and would have some letters left.
 pub fn Rule.accepts(self, word: Str, alphabet: Alphabet) -> Bool {
-  claim result
-    == (word.strip_suffix(@suffix) is some(rest)
-      and rest.size + @replacement.size > 0
-      and @condition.holds(rest, alphabet))
+  claim result == @is_met_by(word, alphabet)
 
   rest = word.strip_suffix(@suffix) else return false
   not @would_erase(word) and @condition.holds(rest, alphabet)
 }
 
-pub fn Rule.apply(self, edit word: Text) { traces.replace_suffix(edit word, @suffix, @replacement) }
+pub fn Rule.apply(self, edit word: Text) {
+  claim word == @applied(old word)
+
+  traces.replace_suffix(edit word, @suffix, @replacement)
+}
 
 internal fn Rule.would_erase(self, word: Str) -> Bool {
   word == @suffix and @replacement.is_empty()
@@ -65,6 +66,7 @@ pub inline fn IndexedStage.choose(
   without: Size? = none,
 ) -> Size? {
   claim @stage.is_choice(result, word, alphabet, without)
+  claim if without is none { result == @stage.choice(word, alphabet) }
 
   longest = try @longest_suffix(word, without)
   for at in @by_last_byte[last_byte(word)] {
@@ -77,6 +79,13 @@ pub inline fn IndexedStage.choose(
 
 // Returns the positions of the rules with the longest matching suffix, in order.
 pub fn IndexedStage.contenders(self, word: Str) -> List<Size> {
+  claim every at in result { @stage.contends(at, word, without: none) }
+  claim every at in 0..@stage.rules.size {
+    if @stage.contends(at, word, without: none) { result.has(at) }
+  }
+
+  claim is_rising(result)
+
   longest = @longest_suffix(word, none) else return []
   @by_last_byte[last_byte(word)].filter(at => {
     rule = @stage.rules[at]
@@ -130,8 +139,8 @@ spec fn lists_rules_for(byte: Int, positions: [Size], rules: [Rule]) -> Bool {
 // Whether `choice` is the first rule that may fire, or is none and no rule may.
 pub spec fn Stage.is_choice(
   self,
-  choice: Size?,
-  word: Str,
+  choice: Int?,
+  word: [u8],
   alphabet: Alphabet,
   without: Size?,
 ) -> Bool {
@@ -145,13 +154,50 @@ pub spec fn Stage.is_choice(
 
 // Whether a rule accepts the word, and no rule of the stage matches a longer suffix. The rule at
 // `without` doesn't count.
-pub spec fn Stage.may_fire(self, at: Int, word: Str, alphabet: Alphabet, without: Size?) -> Bool {
+pub spec fn Stage.may_fire(self, at: Int, word: [u8], alphabet: Alphabet, without: Size?) -> Bool {
+  @contends(at, word, without) and @rules[at].is_met_by(word, alphabet)
+}
+
+// Whether a rule has the longest suffix that matches. The rule at `without` doesn't count.
+pub spec fn Stage.contends(self, at: Int, word: [u8], without: Size?) -> Bool {
   0 <= at < @rules.size
     and at != without
-    and @rules[at].accepts(word, alphabet)
+    and word.ends_with(@rules[at].suffix)
     and every other_at, other in @rules {
       if other_at != without and word.ends_with(other.suffix) {
         other.suffix.size <= @rules[at].suffix.size
       }
     }
+}
+
+// The position of the rule that fires on a word.
+pub spec fn Stage.choice(self, word: [u8], alphabet: Alphabet) -> Int? {
+  opaque
+
+  claim @is_choice(result, word, alphabet, without: none)
+
+  range_list(0, @rules.size).find_where(at => @may_fire(at, word, alphabet, without: none))
+}
+
+// What the stage makes of a word.
+pub spec fn Stage.outcome(self, word: [u8], alphabet: Alphabet) -> [u8] {
+  if @choice(word, alphabet) is some(at) { @rules[at].applied(word) } else { word }
+}
+
+// Whether the word has the suffix, meets the condition, and would have some letters left.
+pub spec fn Rule.is_met_by(self, word: [u8], alphabet: Alphabet) -> Bool {
+  word.ends_with(@suffix)
+    and @applied(word).size > 0
+    and @condition.is_met_by(utf8_chars(word[..word.size - @suffix.size]), alphabet)
+}
+
+// What the rule makes of a word that has its suffix.
+pub spec fn Rule.applied(self, word: [u8]) -> [u8] {
+  word[..max(word.size - @suffix.size, 0)] + @replacement
+}
+
+pub spec fn is_rising(positions: [Size]) -> Bool {
+  every i in 0..positions.size {
+    every j in 0..i { positions[j] < positions[i] }
+  }
 }

@@ -2,7 +2,7 @@
 
 pub module
 
-part audit, english, merges, splits, wording
+part audit, english, merges, model, splits, wording
 
 import ./conditions
 import ./stages { IndexedStage }
@@ -47,7 +47,7 @@ pub fn Stemmer.protects(self, word: Str) -> Bool { @protected.has(word) }
 
 // Case matters, so put a word in lower case first if the rules are.
 pub fn Stemmer.stem(self, word: Str) -> Stemmed {
-  claim result.word == word
+  claim result.word == word and result.stem == @stem_by(@rules, word)
   claim traces.fits(word, result.trace) and traces.replayed(word, result.trace) == result.stem
   claim if not word.is_empty() { not result.stem.is_empty() }
   claim every at in 1..result.trace.size { result.trace[at - 1].stage < result.trace[at].stage }
@@ -62,6 +62,7 @@ pub fn Stemmer.stem(self, word: Str) -> Stemmed {
 
   for at, stage in @indexed {
     invariant traces.fits(word, trace) and traces.replayed(word, trace) == stem
+    invariant stem == @rules.run(word, 0, at)
     invariant if not word.is_empty() { not stem.is_empty() }
     invariant every step in trace { step.stage < at }
 
@@ -104,16 +105,14 @@ pub spec fn Stemmer.follows_rules(self, word: [u8], trace: [Step], count: Int) -
   stage = @rules.stages[count - 1]
   has_fired = trace.size > 0 and trace[trace.size - 1].stage == count - 1
   earlier = if has_fired { trace[..trace.size - 1] } else { trace }
-  @follows_rules(word, earlier, count - 1) and every form: Text {
-    if form == traces.replayed(word, earlier) {
-      if has_fired {
-        step = trace[trace.size - 1]
-        stage.is_choice(step.rule, form, @rules.alphabet, without: none) and is_step_of(step, stage)
-      } else {
-        stage.is_choice(none, form, @rules.alphabet, without: none)
-      }
+  form = traces.replayed(word, earlier)
+  @follows_rules(word, earlier, count - 1)
+    and if has_fired {
+      step = trace[trace.size - 1]
+      stage.is_choice(step.rule, form, @rules.alphabet, without: none) and is_step_of(step, stage)
+    } else {
+      stage.is_choice(none, form, @rules.alphabet, without: none)
     }
-  }
 }
 
 spec fn is_step_of(step: Step, stage: Stage) -> Bool {
