@@ -12,13 +12,17 @@ pub data WrongMerge { groups: List<Size>, merge: Merge }
 // may be with "leaf" and with "leave", and that doesn't make those two belong together.
 pub fn Stemmer.audit(self, groups: [List<Text>]) -> Audit {
   claim every split in result.splits { split.group < groups.size }
+  claim every split in result.splits { @has_true_causes(split, groups[split.group]) }
   claim every at, group in groups {
     @keeps_together(group) == not any split in result.splits { split.group == at }
   }
 
   var splits = List<Split>(), groups_of = Map<Text, List<Size>>()
   for at, group in groups {
-    invariant every split in splits { split.group < at }
+    invariant every split in splits {
+      split.group < at and @has_true_causes(split, groups[split.group])
+    }
+
     invariant every done in 0..at {
       @keeps_together(groups[done]) == not any split in splits { split.group == done }
     }

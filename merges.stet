@@ -70,6 +70,8 @@ fn Stemmer.merges_of_family(self, family: [Stemmed]) -> List<Merge> {
 }
 
 fn Stemmed.form_before(self, stage: Int) -> Text {
+  claim result == traces.replayed(@word, steps_before(@trace, stage))
+
   replay(@word, @trace[..@trace.count(step => step.stage < stage)]) catch _ {
     panic("a word's own trace didn't fit it")
   }

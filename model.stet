@@ -14,3 +14,42 @@ pub spec fn RuleTable.run(self, form: [u8], first: Int, end: Int) -> [u8] {
   if not (0 <= first < end <= @stages.size) { return form }
   @stages[end - 1].outcome(@run(form, first, end - 1), @alphabet)
 }
+
+// What's left of a word when it reaches a stage.
+pub spec fn Stemmer.form_at(self, word: Str, stage: Int) -> [u8] {
+  if @is_left_alone(word) { word } else { @rules.run(word, 0, stage) }
+}
+
+pub spec fn Stemmer.is_left_alone(self, word: Str) -> Bool {
+  @protects(word) or word.char_count() < @rules.min_letters
+}
+
+// Whether the table has a rule at this position.
+pub spec fn RuleTable.has_rule(self, stage: Int, rule: Int) -> Bool {
+  0 <= stage < @stages.size and 0 <= rule < @stages[stage].rules.size
+}
+
+// The same table, with one rule taken out.
+pub spec fn RuleTable.without(self, stage: Int, rule: Int) -> RuleTable {
+  if not @has_rule(stage, rule) { return self }
+  RuleTable { ..self, stages: @stages.with_item_at(stage, @stages[stage].without(rule)) }
+}
+
+// The same table, with one rule's condition negated.
+pub spec fn RuleTable.negating(self, stage: Int, rule: Int) -> RuleTable {
+  if not @has_rule(stage, rule) { return self }
+  RuleTable { ..self, stages: @stages.with_item_at(stage, @stages[stage].negating(rule)) }
+}
+
+// Whether the stem is right, and the trace gives the right form at every stage.
+spec fn Stemmer.is_right(self, stemmed: Stemmed) -> Bool {
+  stemmed.stem == @form_at(stemmed.word, @rules.stages.size)
+    and every stage in 0..=@rules.stages.size {
+      traces.replayed(stemmed.word, steps_before(stemmed.trace, stage))
+        == @form_at(stemmed.word, stage)
+    }
+}
+
+spec fn steps_before(trace: [Step], stage: Int) -> [Step] {
+  trace[..trace.count(step => step.stage < stage)]
+}

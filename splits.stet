@@ -27,6 +27,7 @@ fn Cause.rule(self) -> Step? {
 fn Stemmer.find_split(self, group: Size, words: [Text]) -> Split? {
   claim (result is none) == @keeps_together(words)
   claim if result is some(split) { split.group == group }
+  claim if result is some(split) { @has_true_causes(split, words) }
 
   members = Set.of(words).map(word => @stem(word))
   if members.all(member => member.stem == members[0].stem) { return none }
@@ -41,11 +42,30 @@ fn part_of(stem: Str, family: [Stemmed]) -> Part {
 }
 
 fn Stemmer.causes(self, members: [Stemmed]) -> List<Cause> {
+  proved require every member in members { @is_right(member) }
+  claim every cause in result {
+    @is_true(cause) and any member in members {
+      member.word == cause.word and member.stem != cause.stem_otherwise
+    }
+  }
+
   // For each stem that's at most one decision away, the stems of the parts that can reach it.
   var reached_from = Map<Text, Set<Text>>(), candidates = List<Cause>()
   for member in members {
+    invariant every cause in candidates {
+      @is_true(cause) and any other in members {
+        other.word == cause.word and other.stem != cause.stem_otherwise
+      }
+    }
+
     reached_from.get_or_insert(member.stem, Set()).add(member.stem)
     for candidate in @reversals(member) {
+      invariant every cause in candidates {
+        @is_true(cause) and any other in members {
+          other.word == cause.word and other.stem != cause.stem_otherwise
+        }
+      }
+
       if candidate.stem_otherwise == member.stem { continue }
       reached_from.get_or_insert(candidate.stem_otherwise, Set()).add(member.stem)
       candidates.push(candidate)
@@ -57,6 +77,9 @@ fn Stemmer.causes(self, members: [Stemmed]) -> List<Cause> {
 
 // Lists each decision that was made about a word, with the stem that its opposite leads to.
 fn Stemmer.reversals(self, stemmed: Stemmed) -> List<Cause> {
+  proved require @is_right(stemmed)
+  claim every cause in result { cause.word == stemmed.word and @is_true(cause) }
+
   word = stemmed.word
   if @leaves_alone(word) {
     decision: Decision = if @protects(word) { :protected } else { :too_short }
@@ -64,37 +87,78 @@ fn Stemmer.reversals(self, stemmed: Stemmed) -> List<Cause> {
   }
 
   var found = List<Cause>()
-  for at, stage in @rules.stages {
+  for at in 0..@rules.stages.size {
+    invariant every cause in found { cause.word == word and @is_true(cause) }
+
     form = stemmed.form_before(at)
     contenders = @indexed[at].contenders(form)
-    accepting = contenders.filter(rule => stage.rules[rule].accepts(form, @rules.alphabet))
-    for rule in contenders {
-      if stage.rules[rule].would_erase(form) { continue }  // No condition could let it fire.
-      has_fired = rule == accepting.first()
-      step = @step(at, rule)
-      var otherwise = copy form
-      instead = if has_fired { accepting.get(1) } else { some(rule) }
-      if instead is some(other) { stage.rules[other].apply(edit otherwise) }
-
-      decision: Decision = if has_fired { :fired(step) } else { :refused(step) }
-      found.push(Cause { word, decision, stem_otherwise: @finish(otherwise, at + 1) })
-      if has_fired { break }
-    }
+    found += @negations(word, at, form, contenders)
 
     // If several rules have the longest suffix, taking one out is no different from its not firing.
     [only] = contenders else continue
     shorter = @indexed[at].choose(form, @rules.alphabet, without: only) else continue
-    var otherwise = copy form
-    stage.rules[shorter].apply(edit otherwise)
-
     step = @step(at, only)
-    stem_otherwise = @finish(otherwise, at + 1)
+    stem_otherwise = @stem_if_chosen(form, at, shorter)
+    proof stem_without(self, word, at, only, shorter)
     if not found.any(cause => cause.rule() == step and cause.stem_otherwise == stem_otherwise) {
       found.push(Cause { word, decision: :in_the_way(step), stem_otherwise })
     }
   }
 
   found
+}
+
+// Lists the rules of one stage that refused a word, and then the one that fired on it.
+fn Stemmer.negations(self, word: Str, at: Size, form: Str, contenders: [Size]) -> List<Cause> {
+  proved require at < @rules.stages.size, not @is_left_alone(word), form == @form_at(word, at)
+  proved require @rules.stages[at].lists_contenders(contenders, form)
+  claim every cause in result { cause.word == word and @is_true(cause) }
+
+  stage = @rules.stages[at]
+  var found = List<Cause>()
+  for done, rule in contenders {
+    invariant every cause in found { cause.word == word and @is_true(cause) }
+    invariant every earlier in contenders[..done] {
+      not stage.rules[earlier].is_met_by(form, @rules.alphabet)
+    }
+
+    if stage.rules[rule].would_erase(form) { continue }  // No condition could let it fire.
+    step = @step(at, rule)
+    prove every earlier in 0..rule { not stage.may_fire(earlier, form, @rules.alphabet, none) }
+    if stage.rules[rule].accepts(form, @rules.alphabet) {
+      next = contenders[done + 1..].first_where(
+        later => stage.rules[later].accepts(form, @rules.alphabet)
+      )
+      prove stage.choice(form, @rules.alphabet) == rule
+      prove is_next_choice(stage, next, rule, form, @rules.alphabet)
+      proof stem_negating(self, word, at, rule, next)
+      found.push(Cause {
+        word,
+        decision: :fired(step),
+        stem_otherwise: @stem_if_chosen(form, at, next),
+      })
+
+      break
+    }
+
+    proof stem_negating(self, word, at, rule, rule)
+    found.push(Cause {
+      word,
+      decision: :refused(step),
+      stem_otherwise: @stem_if_chosen(form, at, rule),
+    })
+  }
+
+  found
+}
+
+// The stem that a form would get if this were the rule that fired on it in a stage.
+fn Stemmer.stem_if_chosen(self, take form: Text, at: Size, choice: Size?) -> Text {
+  proved require at < @rules.stages.size
+  claim result == @rules.run(@rules.stages[at].after(choice, old form), at + 1, @rules.stages.size)
+
+  if choice is some(rule) { @rules.stages[at].rules[rule].apply(edit form) }
+  @finish(form, at + 1)
 }
 
 // Runs the stages from `first` on.
@@ -109,4 +173,47 @@ fn Stemmer.finish(self, take form: Text, first: Size) -> Text {
   }
 
   form
+}
+
+// Whether each cause is true, is about a word of the group, and would change that word's stem.
+pub spec fn Stemmer.has_true_causes(self, split: Split, words: [Text]) -> Bool {
+  every cause in split.causes {
+    @is_true(cause)
+      and words.has(cause.word)
+      and cause.stem_otherwise != @stem_by(@rules, cause.word)
+  }
+}
+
+// Whether the decision was made about the word, and changing the table to reverse it gives the word
+// the stem that the cause names. A protected word's is the stem that it would get if it weren't
+// left alone at all, even if it's too short as well.
+pub spec fn Stemmer.is_true(self, cause: Cause) -> Bool {
+  opaque
+
+  Cause { word, stem_otherwise, .. } = cause
+  match cause.decision {
+    :fired(step) => @is_tried(step, word)
+      and @rules.stages[step.stage].choice(@form_at(word, step.stage), @rules.alphabet) == step.rule
+      and stem_otherwise == @stem_by(@rules.negating(step.stage, step.rule), word)
+    :refused(step) => @is_tried(step, word)
+      and not @rules.stages[step.stage].rules[step.rule].is_met_by(
+        @form_at(word, step.stage),
+        @rules.alphabet,
+      )
+      and stem_otherwise == @stem_by(@rules.negating(step.stage, step.rule), word)
+    :in_the_way(step) => @is_tried(step, word)
+      and stem_otherwise == @stem_by(@rules.without(step.stage, step.rule), word)
+    :protected => @protects(word) and stem_otherwise == @rules.run(word, 0, @rules.stages.size)
+    :too_short => not @protects(word)
+      and word.char_count() < @rules.min_letters
+      and stem_otherwise == @rules.run(word, 0, @rules.stages.size)
+  }
+}
+
+// Whether the step names a rule of the table, which has the longest suffix for this word.
+spec fn Stemmer.is_tried(self, step: Step, word: Str) -> Bool {
+  not @is_left_alone(word)
+    and step.stage < @rules.stages.size
+    and is_step_of(step, @rules.stages[step.stage])
+    and @rules.stages[step.stage].contends(step.rule, @form_at(word, step.stage), without: none)
 }

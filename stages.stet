@@ -79,12 +79,7 @@ pub inline fn IndexedStage.choose(
 
 // Returns the positions of the rules with the longest matching suffix, in order.
 pub fn IndexedStage.contenders(self, word: Str) -> List<Size> {
-  claim every at in result { @stage.contends(at, word, without: none) }
-  claim every at in 0..@stage.rules.size {
-    if @stage.contends(at, word, without: none) { result.has(at) }
-  }
-
-  claim is_rising(result)
+  claim @stage.lists_contenders(result, word)
 
   longest = @longest_suffix(word, none) else return []
   @by_last_byte[last_byte(word)].filter(at => {
@@ -170,6 +165,15 @@ pub spec fn Stage.contends(self, at: Int, word: [u8], without: Size?) -> Bool {
     }
 }
 
+// Whether these are the positions of all the rules with the longest matching suffix, in order.
+pub spec fn Stage.lists_contenders(self, positions: [Size], word: [u8]) -> Bool {
+  is_rising(positions)
+    and (every at in positions { @contends(at, word, without: none) })
+    and every at in 0..@rules.size {
+      if @contends(at, word, without: none) { positions.has(at) }
+    }
+}
+
 // The position of the rule that fires on a word.
 pub spec fn Stage.choice(self, word: [u8], alphabet: Alphabet) -> Int? {
   opaque
@@ -181,7 +185,12 @@ pub spec fn Stage.choice(self, word: [u8], alphabet: Alphabet) -> Int? {
 
 // What the stage makes of a word.
 pub spec fn Stage.outcome(self, word: [u8], alphabet: Alphabet) -> [u8] {
-  if @choice(word, alphabet) is some(at) { @rules[at].applied(word) } else { word }
+  @after(@choice(word, alphabet), word)
+}
+
+// What the stage makes of a word, if this is the rule that fires.
+pub spec fn Stage.after(self, choice: Int?, word: [u8]) -> [u8] {
+  if choice is some(at) and 0 <= at < @rules.size { @rules[at].applied(word) } else { word }
 }
 
 // Whether the word has the suffix, meets the condition, and would have some letters left.
@@ -196,8 +205,21 @@ pub spec fn Rule.applied(self, word: [u8]) -> [u8] {
   word[..max(word.size - @suffix.size, 0)] + @replacement
 }
 
-pub spec fn is_rising(positions: [Size]) -> Bool {
+spec fn is_rising(positions: [Size]) -> Bool {
   every i in 0..positions.size {
     every j in 0..i { positions[j] < positions[i] }
   }
+}
+
+// The same stage, with one rule taken out.
+pub spec fn Stage.without(self, at: Int) -> Stage {
+  if not (0 <= at < @rules.size) { return self }
+  Stage { ..self, rules: @rules.without(at) }
+}
+
+// The same stage, with one rule's condition negated.
+pub spec fn Stage.negating(self, at: Int) -> Stage {
+  if not (0 <= at < @rules.size) { return self }
+  negated = Rule { ..@rules[at], condition: :none_of([@rules[at].condition]) }
+  Stage { ..self, rules: @rules.with_item_at(at, negated) }
 }

@@ -3,6 +3,7 @@
 pub module
 
 part audit, english, merges, model, splits, wording
+part proofs/model
 
 import ./conditions
 import ./stages { IndexedStage }
@@ -48,6 +49,7 @@ pub fn Stemmer.protects(self, word: Str) -> Bool { @protected.has(word) }
 // Case matters, so put a word in lower case first if the rules are.
 pub fn Stemmer.stem(self, word: Str) -> Stemmed {
   claim result.word == word and result.stem == @stem_by(@rules, word)
+  claim @is_right(result)
   claim traces.fits(word, result.trace) and traces.replayed(word, result.trace) == result.stem
   claim if not word.is_empty() { not result.stem.is_empty() }
   claim every at in 1..result.trace.size { result.trace[at - 1].stage < result.trace[at].stage }
@@ -75,6 +77,7 @@ pub fn Stemmer.stem(self, word: Str) -> Stemmed {
     trace.push(step)
   }
 
+  proof trace_gives_forms(self, word, trace, @rules.stages.size)
   Stemmed { word, stem, trace }
 }
 

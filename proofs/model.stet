@@ -1,0 +1,130 @@
+// Lemmas about the plain definition in model.stet.
+part of stemmer
+
+// A trace that follows the rules gives the right form at every stage.
+proof fn trace_gives_forms(stemmer: Stemmer, word: Str, trace: [Step], count: Int) {
+  require stemmer.follows_rules(word, trace, count)
+  decreases count
+  claim every step in trace { step.stage < count }
+  claim traces.replayed(word, trace) == stemmer.rules.run(word, 0, count)
+  claim every stage in 0..=count {
+    traces.replayed(word, steps_before(trace, stage)) == stemmer.rules.run(word, 0, stage)
+  }
+
+  if count > 0 {
+    has_fired = trace.size > 0 and trace[trace.size - 1].stage == count - 1
+    earlier = if has_fired { trace[..trace.size - 1] } else { trace }
+    trace_gives_forms(stemmer, word, earlier, count - 1)
+    prove every stage in 0..count { steps_before(trace, stage) == steps_before(earlier, stage) }
+    prove steps_before(trace, count) == trace
+  }
+}
+
+// If two tables differ in one stage, the second's stem is what the first's later stages make of
+// that stage's outcome.
+proof fn one_stage_differs(rules: RuleTable, changed: RuleTable, at: Int, word: [u8], end: Int) {
+  require 0 <= at < rules.stages.size,
+    changed.stages.size == rules.stages.size,
+    0 <= end <= rules.stages.size
+  require changed.alphabet == rules.alphabet
+  require every i, stage in rules.stages { i == at or identical(changed.stages[i], stage) }
+  decreases end
+  claim changed.run(word, 0, end)
+    == if end <= at {
+      rules.run(word, 0, end)
+    } else {
+      rules.run(changed.stages[at].outcome(rules.run(word, 0, at), rules.alphabet), at + 1, end)
+    }
+
+  if end > 0 { one_stage_differs(rules, changed, at, word, end - 1) }
+}
+
+// Taking a rule out of the table is the same as choosing without it.
+proof fn stem_without(stemmer: Stemmer, word: Str, at: Size, rule: Size, choice: Int?) {
+  spec rules = stemmer.rules
+  spec form = stemmer.form_at(word, at)
+
+  require rules.has_rule(at, rule), not stemmer.is_left_alone(word)
+  require rules.stages[at].is_choice(choice, form, rules.alphabet, without: rule)
+
+  claim stemmer.stem_by(rules.without(at, rule), word)
+    == rules.run(rules.stages[at].after(choice, form), at + 1, rules.stages.size)
+
+  outcome_without(rules.stages[at], rule, choice, form, rules.alphabet)
+  one_stage_differs(rules, rules.without(at, rule), at, word, rules.stages.size)
+}
+
+proof fn outcome_without(stage: Stage, at: Size, choice: Int?, word: [u8], alphabet: Alphabet) {
+  require at < stage.rules.size, stage.is_choice(choice, word, alphabet, without: at)
+  claim stage.without(at).outcome(word, alphabet) == stage.after(choice, word)
+
+  smaller = stage.without(at)
+  prove every i in 0..smaller.rules.size {
+    identical(smaller.rules[i], stage.rules[if i < at { i } else { i + 1 }])
+  }
+
+  prove every i in 0..stage.rules.size {
+    if i != at {
+      identical(stage.rules[i], smaller.rules[if i < at { i } else { i - 1 }])
+    }
+  }
+
+  prove every i in 0..smaller.rules.size {
+    smaller.may_fire(i, word, alphabet, none)
+      == stage.may_fire(if i < at { i } else { i + 1 }, word, alphabet, at)
+  }
+
+  prove every i in 0..stage.rules.size {
+    if i != at {
+      smaller.may_fire(if i < at { i } else { i - 1 }, word, alphabet, none)
+        == stage.may_fire(i, word, alphabet, at)
+    }
+  }
+}
+
+// Negating a rule's condition changes whether it may fire, and nothing else.
+proof fn stem_negating(stemmer: Stemmer, word: Str, at: Size, rule: Size, choice: Int?) {
+  spec rules = stemmer.rules
+  spec form = stemmer.form_at(word, at)
+
+  require rules.has_rule(at, rule), not stemmer.is_left_alone(word)
+  require rules.stages[at].contends(rule, form, without: none),
+    rules.stages[at].rules[rule].applied(form).size > 0
+  require is_next_choice(rules.stages[at], choice, rule, form, rules.alphabet)
+
+  claim stemmer.stem_by(rules.negating(at, rule), word)
+    == rules.run(rules.stages[at].after(choice, form), at + 1, rules.stages.size)
+
+  outcome_negating(rules.stages[at], rule, choice, form, rules.alphabet)
+  one_stage_differs(rules, rules.negating(at, rule), at, word, rules.stages.size)
+}
+
+proof fn outcome_negating(stage: Stage, at: Size, choice: Int?, word: [u8], alphabet: Alphabet) {
+  require stage.contends(at, word, without: none), stage.rules[at].applied(word).size > 0
+  require is_next_choice(stage, choice, at, word, alphabet)
+  claim stage.negating(at).outcome(word, alphabet) == stage.after(choice, word)
+
+  negated = stage.negating(at)
+  prove every i in 0..stage.rules.size { negated.rules[i].suffix == stage.rules[i].suffix }
+  prove every i in 0..stage.rules.size {
+    negated.may_fire(i, word, alphabet, none)
+      == (stage.may_fire(i, word, alphabet, none) != (i == at))
+  }
+
+  prove negated.choice(word, alphabet) == choice
+}
+
+// Whether `choice` is the first rule that may fire, once the one at `at` does the opposite.
+spec fn is_next_choice(
+  stage: Stage,
+  choice: Int?,
+  at: Int,
+  word: [u8],
+  alphabet: Alphabet,
+) -> Bool {
+  end = choice else stage.rules.size
+  (every other in 0..end { stage.may_fire(other, word, alphabet, none) == (other == at) })
+    and if choice is some(next) {
+      0 <= next < stage.rules.size and stage.may_fire(next, word, alphabet, none) != (next == at)
+    }
+}
