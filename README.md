@@ -106,9 +106,9 @@ For every table and word, in any call that returns:
 - Replaying a word's trace on it succeeds, and gives exactly its stem.
 - An audit reports a group as split exactly when two of its words get different stems.
 - Every cause of a split is true: with that rule's condition negated, or that rule taken out, or the word not left alone, the word gets the stem that the cause names.
+- If taking one rule out of the table would join two words in different parts of a split, the split names that rule as a cause for one of them.
 
 ## What's only tested
 - That the English table is Porter's. The tests compare 365 words with SQLite's Porter stemmer.
 - Which words each rule merges, the wrong merges, and a split's parts and causes. These are compared with slow, plain models on generated tables.
-- That a split names each rule whose removal would join two of its parts. The tests change those tables, and stem the words again.
 - The wording of the reports.

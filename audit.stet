@@ -13,6 +13,7 @@ pub data WrongMerge { groups: List<Size>, merge: Merge }
 pub fn Stemmer.audit(self, groups: [List<Text>]) -> Audit {
   claim every split in result.splits { split.group < groups.size }
   claim every split in result.splits { @has_true_causes(split, groups[split.group]) }
+  claim every split in result.splits { @names_every_obstacle(split, groups[split.group]) }
   claim every at, group in groups {
     @keeps_together(group) == not any split in result.splits { split.group == at }
   }
@@ -23,6 +24,7 @@ pub fn Stemmer.audit(self, groups: [List<Text>]) -> Audit {
       split.group < at and @has_true_causes(split, groups[split.group])
     }
 
+    invariant every split in splits { @names_every_obstacle(split, groups[split.group]) }
     invariant every done in 0..at {
       @keeps_together(groups[done]) == not any split in splits { split.group == done }
     }

@@ -28,9 +28,16 @@ fn Stemmer.find_split(self, group: Size, words: [Text]) -> Split? {
   claim (result is none) == @keeps_together(words)
   claim if result is some(split) { split.group == group }
   claim if result is some(split) { @has_true_causes(split, words) }
+  claim if result is some(split) { @names_every_obstacle(split, words) }
 
   members = Set.of(words).map(word => @stem(word))
   if members.all(member => member.stem == members[0].stem) { return none }
+
+  // This step keeps the search for this proof short.
+  prove every word in words {
+    any member in members { member.word == word }
+  }
+
   parts = members.group_by(member => member.stem).map((stem, family) => part_of(stem, family))
   Split { group, parts, causes: @causes(members) }
 }
@@ -43,33 +50,44 @@ fn part_of(stem: Str, family: [Stemmed]) -> Part {
 
 fn Stemmer.causes(self, members: [Stemmed]) -> List<Cause> {
   proved require every member in members { @is_right(member) }
-  claim every cause in result {
-    @is_true(cause) and any member in members {
-      member.word == cause.word and member.stem != cause.stem_otherwise
-    }
+  claim every cause in result { @is_about_one_of(cause, members) }
+  claim every first in members {
+    every second in members { @names_obstacles(result, first.word, second.word) }
   }
 
   // For each stem that's at most one decision away, the stems of the parts that can reach it.
   var reached_from = Map<Text, Set<Text>>(), candidates = List<Cause>()
-  for member in members {
-    invariant every cause in candidates {
-      @is_true(cause) and any other in members {
-        other.word == cause.word and other.stem != cause.stem_otherwise
-      }
-    }
+  for done, member in members {
+    invariant every cause in candidates { @is_about_one_of(cause, members) }
+    invariant every earlier in members[..done] { @is_noted(earlier, candidates, reached_from) }
 
+    spec listed = candidates
+    spec reached = reached_from
     reached_from.get_or_insert(member.stem, Set()).add(member.stem)
-    for candidate in @reversals(member) {
-      invariant every cause in candidates {
-        @is_true(cause) and any other in members {
-          other.word == cause.word and other.stem != cause.stem_otherwise
+    reversals = @reversals(member)
+    for seen, candidate in reversals {
+      invariant every cause in candidates { @is_about_one_of(cause, members) }
+      invariant every cause in listed { candidates.has(cause) }
+      invariant every stem: Text {
+        every origin: Text {
+          if reaches(reached, origin, stem) { reaches(reached_from, origin, stem) }
         }
+      }
+
+      invariant reaches(reached_from, member.stem, member.stem)
+      invariant every cause in reversals[..seen] {
+        cause.stem_otherwise == member.stem
+          or (candidates.has(cause) and reaches(reached_from, member.stem, cause.stem_otherwise))
       }
 
       if candidate.stem_otherwise == member.stem { continue }
       reached_from.get_or_insert(candidate.stem_otherwise, Set()).add(member.stem)
       candidates.push(candidate)
     }
+
+    // These steps keep the search for this proof short.
+    prove every earlier in members[..done] { @is_noted(earlier, candidates, reached_from) }
+    prove @is_noted(member, candidates, reached_from)
   }
 
   candidates.filter(candidate => reached_from[candidate.stem_otherwise].size > 1)
@@ -79,6 +97,7 @@ fn Stemmer.causes(self, members: [Stemmed]) -> List<Cause> {
 fn Stemmer.reversals(self, stemmed: Stemmed) -> List<Cause> {
   proved require @is_right(stemmed)
   claim every cause in result { cause.word == stemmed.word and @is_true(cause) }
+  claim every at in 0..@rules.stages.size { @covers_removals(result, stemmed.word, at) }
 
   word = stemmed.word
   if @leaves_alone(word) {
@@ -89,20 +108,38 @@ fn Stemmer.reversals(self, stemmed: Stemmed) -> List<Cause> {
   var found = List<Cause>()
   for at in 0..@rules.stages.size {
     invariant every cause in found { cause.word == word and @is_true(cause) }
+    invariant every done in 0..at { @covers_removals(found, word, done) }
 
-    form = stemmed.form_before(at)
-    contenders = @indexed[at].contenders(form)
-    found += @negations(word, at, form, contenders)
+    found += @reversals_in(word, at, stemmed.form_before(at))
+  }
 
-    // If several rules have the longest suffix, taking one out is no different from its not firing.
-    [only] = contenders else continue
-    shorter = @indexed[at].choose(form, @rules.alphabet, without: only) else continue
-    step = @step(at, only)
-    stem_otherwise = @stem_if_chosen(form, at, shorter)
-    proof stem_without(self, word, at, only, shorter)
-    if not found.any(cause => cause.rule() == step and cause.stem_otherwise == stem_otherwise) {
-      found.push(Cause { word, decision: :in_the_way(step), stem_otherwise })
-    }
+  found
+}
+
+// Lists the decisions of one stage, which the word reached as `form`.
+fn Stemmer.reversals_in(self, word: Str, at: Size, form: Str) -> List<Cause> {
+  proved require at < @rules.stages.size, not @is_left_alone(word), form == @form_at(word, at)
+  claim every cause in result { cause.word == word and @is_true(cause) }
+  claim @covers_removals(result, word, at)
+
+  contenders = @indexed[at].contenders(form)
+  var found = @negations(word, at, form, contenders)
+  spec stage = @rules.stages[at]
+  prove every rule in 0..stage.rules.size {
+    @covers_removal(found, word, at, rule)
+      or (contenders == [rule] and not stage.is_choice(none, form, @rules.alphabet, without: rule))
+  } by {
+    removal_is_like_negation(self, word, at, rule, contenders)
+  }
+
+  // If several rules have the longest suffix, taking one out is no different from its not firing.
+  [only] = contenders else return found
+  shorter = @indexed[at].choose(form, @rules.alphabet, without: only) else return found
+  step = @step(at, only)
+  stem_otherwise = @stem_if_chosen(form, at, shorter)
+  proof stem_without(self, word, at, only, shorter)
+  if not found.any(cause => cause.rule() == step and cause.stem_otherwise == stem_otherwise) {
+    found.push(Cause { word, decision: :in_the_way(step), stem_otherwise })
   }
 
   found
@@ -113,6 +150,11 @@ fn Stemmer.negations(self, word: Str, at: Size, form: Str, contenders: [Size]) -
   proved require at < @rules.stages.size, not @is_left_alone(word), form == @form_at(word, at)
   proved require @rules.stages[at].lists_contenders(contenders, form)
   claim every cause in result { cause.word == word and @is_true(cause) }
+  claim if @rules.stages[at].choice(form, @rules.alphabet) is some(rule) {
+    any cause in result {
+      cause.blames(at, rule) and cause.stem_otherwise == @stem_by(@rules.negating(at, rule), word)
+    }
+  }
 
   stage = @rules.stages[at]
   var found = List<Cause>()
@@ -216,4 +258,35 @@ spec fn Stemmer.is_tried(self, step: Step, word: Str) -> Bool {
     and step.stage < @rules.stages.size
     and is_step_of(step, @rules.stages[step.stage])
     and @rules.stages[step.stage].contends(step.rule, @form_at(word, step.stage), without: none)
+}
+
+// Whether the split names every rule whose removal would join two words that it has in different
+// parts.
+pub spec fn Stemmer.names_every_obstacle(self, split: Split, words: [Text]) -> Bool {
+  every first in words {
+    every second in words { @names_obstacles(split.causes, first, second) }
+  }
+}
+
+spec fn Stemmer.names_obstacles(self, causes: [Cause], first: Str, second: Str) -> Bool {
+  opaque
+
+  every at, stage in @rules.stages {
+    every rule in 0..stage.rules.size {
+      changed = @rules.without(at, rule)
+      if @stem_by(@rules, first) != @stem_by(@rules, second)
+          and @stem_by(changed, first) == @stem_by(changed, second) {
+        any cause in causes {
+          cause.blames(at, rule) and (cause.word == first or cause.word == second)
+        }
+      }
+    }
+  }
+}
+
+spec fn Cause.blames(self, stage: Int, rule: Int) -> Bool {
+  match @decision {
+    :fired(step) | :refused(step) | :in_the_way(step) => step.stage == stage and step.rule == rule
+    :protected | :too_short => false
+  }
 }

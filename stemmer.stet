@@ -3,7 +3,7 @@
 pub module
 
 part audit, english, merges, model, splits, wording
-part proofs/model
+part proofs/model, proofs/splits
 
 import ./conditions
 import ./stages { IndexedStage }

@@ -1,0 +1,88 @@
+// Terms and lemmas for the proof that a split names every rule whose removal would join two words.
+part of stemmer
+
+// Whether the causes say what taking out any rule of this stage would do to the word's stem.
+spec fn Stemmer.covers_removals(self, causes: [Cause], word: Str, at: Int) -> Bool {
+  0 <= at < @rules.stages.size
+    and every rule in 0..@rules.stages[at].rules.size { @covers_removal(causes, word, at, rule) }
+}
+
+spec fn Stemmer.covers_removal(self, causes: [Cause], word: Str, at: Int, rule: Int) -> Bool {
+  stem = @stem_by(@rules.without(at, rule), word)
+  stem == @stem_by(@rules, word)
+    or any cause in causes { cause.blames(at, rule) and cause.stem_otherwise == stem }
+}
+
+spec fn Stemmer.is_about_one_of(self, cause: Cause, members: [Stemmed]) -> Bool {
+  @is_true(cause) and any member in members {
+    member.word == cause.word and member.stem != cause.stem_otherwise
+  }
+}
+
+spec fn reaches(reached_from: Map<Text, Set<Text>>, origin: Str, stem: Str) -> Bool {
+  reached_from.get(stem) is some(origins) and origins.has(origin)
+}
+
+// Whether each stem that the member would get without some rule is a candidate's, and is recorded
+// as within its reach.
+spec fn Stemmer.is_noted(
+  self,
+  member: Stemmed,
+  candidates: [Cause],
+  reached_from: Map<Text, Set<Text>>,
+) -> Bool {
+  reaches(reached_from, member.stem, member.stem) and every at, stage in @rules.stages {
+    every rule in 0..stage.rules.size {
+      stem = @stem_by(@rules.without(at, rule), member.word)
+      stem == member.stem or any cause in candidates {
+        cause.word == member.word
+          and cause.blames(at, rule)
+          and cause.stem_otherwise == stem
+          and reaches(reached_from, member.stem, cause.stem_otherwise)
+      }
+    }
+  }
+}
+
+// Unless it hides a shorter suffix, taking out a rule that fired is like negating it, and taking
+// out any other changes nothing.
+proof fn removal_is_like_negation(
+  stemmer: Stemmer,
+  word: Str,
+  at: Size,
+  rule: Size,
+  contenders: [Size],
+) {
+  spec rules = stemmer.rules
+  spec form = stemmer.form_at(word, at)
+
+  require rules.has_rule(at, rule), not stemmer.is_left_alone(word)
+  require rules.stages[at].lists_contenders(contenders, form)
+
+  claim if contenders != [rule]
+      or rules.stages[at].is_choice(none, form, rules.alphabet, without: rule) {
+    has_fired = rules.stages[at].choice(form, rules.alphabet) == rule
+    stemmer.stem_by(rules.without(at, rule), word)
+      == stemmer.stem_by(if has_fired { rules.negating(at, rule) } else { rules }, word)
+  }
+
+  stage = rules.stages[at]
+  if contenders != [rule] or stage.is_choice(none, form, rules.alphabet, without: rule) {
+    prove every other in 0..stage.rules.size {
+      stage.may_fire(other, form, rules.alphabet, rule)
+        == (other != rule and stage.may_fire(other, form, rules.alphabet, none))
+    } by {
+      cases contenders == [rule]
+    }
+
+    choice = range_list(0, stage.rules.size)
+      .find_where(other => stage.may_fire(other, form, rules.alphabet, rule))
+    stem_without(stemmer, word, at, rule, choice)
+    if stage.choice(form, rules.alphabet) == rule {
+      stem_negating(stemmer, word, at, rule, choice)
+    } else {
+      prove choice == stage.choice(form, rules.alphabet)
+      one_stage_differs(rules, rules, at, word, rules.stages.size)
+    }
+  }
+}
