@@ -27,13 +27,42 @@ pub fn Stemmer.merges(self, words: [Text]) -> List<RuleMerges> {
 pub fn Merge.rules(self) -> List<Step> { @branches.filter_map(branch => branch.rule) }
 
 fn Stemmer.find_merges(self, words: Set<Text>) -> List<Merge> {
+  claim every merge in result { @is_true_merge(merge) and merge.has_only(words.keys()) }
+  claim every first in words {
+    every second in words {
+      if first != second and @stem_by(@rules, first) == @stem_by(@rules, second) {
+        lists_pair(result, first, second)
+      }
+    }
+  }
+
   var by_stem = Map<Text, List<Stemmed>>(), merges = List<Merge>()
   for word in words {
+    invariant every stem, family in by_stem {
+      every member in family {
+        @is_right(member) and member.stem == stem and words.has(member.word)
+      }
+    }
+
+    invariant every done in words {
+      _rest.has(done) or any _, family in by_stem {
+        any member in family { member.word == done }
+      }
+    }
+
     stemmed = @stem(word)
     by_stem.get_or_insert(stemmed.stem, []).push(stemmed)
   }
 
   for _, family in by_stem {
+    invariant every merge in merges { @is_true_merge(merge) and merge.has_only(words.keys()) }
+    invariant every stem, done in by_stem { _rest.has(stem) or lists_every_pair(merges, done) }
+
+    prove every member in family { words.keys().has(member.word) }
+    prove every merge: Merge {
+      if @is_merge_of(merge, family) { merge.has_only(words.keys()) }
+    }
+
     if family.size > 1 { merges += @merges_of_family(family) }
   }
 
@@ -43,30 +72,120 @@ fn Stemmer.find_merges(self, words: Set<Text>) -> List<Merge> {
 // Takes words with one stem, and returns their merges from the first stage to the last. It works
 // back from the stem, since a word may pass through a protected word's form without staying there.
 fn Stemmer.merges_of_family(self, family: [Stemmed]) -> List<Merge> {
-  var merges = List<Merge>(), clusters: List<List<Size>> = [List.filled_by(family.size, at => at)]
-  for stage in reverse 0..@rules.stages.size {
-    var earlier = List<List<Size>>()
-    for cluster in clusters {
-      by_form = cluster.group_by(at => family[at].form_before(stage))
-      if by_form.size > 1 {
-        first = family[cluster[0]]
-        branches = by_form.map((form, members) => Branch {
-          form,
-          rule: family[members[0]].change_in(stage),
-          words: members.map(at => family[at].word),
-        })
+  proved require every member in family { @is_right(member) and member.stem == family[0].stem }
+  claim every merge in result { @is_merge_of(merge, family) }
+  claim lists_every_pair(result, family)
 
-        merges.push(Merge { form: first.form_before(stage + 1), stem: first.stem, branches })
+  var merges = List<Merge>(), clusters: List<List<Size>> = [List.filled_by(family.size, at => at)]
+  prove every at in 0..family.size { clusters[0][at] == at and clusters[0].has(at) }
+  for stage in reverse 0..@rules.stages.size {
+    invariant every merge in merges { @is_merge_of(merge, family) }
+    invariant every cluster in clusters { @is_cluster(cluster, family, stage) }
+    invariant every i in 0..family.size {
+      every j in 0..family.size {
+        family[i].word == family[j].word
+          or lists_pair(merges, family[i].word, family[j].word)
+          or share_cluster(clusters, i, j)
+      }
+    }
+
+    var earlier = List<List<Size>>()
+    for done, cluster in clusters {
+      invariant every merge in merges { @is_merge_of(merge, family) }
+      invariant every members in earlier { @is_cluster(members, family, stage) }
+      invariant every i in 0..family.size {
+        every j in 0..family.size {
+          family[i].word == family[j].word
+            or lists_pair(merges, family[i].word, family[j].word)
+            or share_cluster(earlier, i, j)
+            or share_cluster(clusters[done..], i, j)
+        }
       }
 
+      by_form = @group_by_form(family, cluster, stage)
+      if by_form.size > 1 { merges.push(@merge_of(family, cluster, stage, by_form)) }
       earlier += by_form.values().filter(members => members.size > 1)
     }
 
     clusters = earlier
   }
 
+  prove every member in family { @form_at(member.word, 0) == member.word }
+  prove every i in 0..family.size {
+    every j in 0..family.size {
+      if share_cluster(clusters, i, j) { family[i].word == family[j].word }
+    }
+  }
+
+  prove lists_every_pair(merges, family)
+  spec backward = merges
   merges.reverse()
+  prove every merge in backward { merges.has(merge) }
   merges
+}
+
+fn Stemmer.group_by_form(
+  self,
+  family: [Stemmed],
+  cluster: [Size],
+  stage: Size,
+) -> Map<Text, List<Size>> {
+  proved require every member in family { @is_right(member) }
+  proved require stage < @rules.stages.size, @is_cluster(cluster, family, stage + 1)
+  claim @is_grouping(result, family, cluster, stage)
+  claim every _, members in result { @is_cluster(members, family, stage) }
+
+  prove every at in cluster {
+    traces.replayed(family[at].word, steps_before(family[at].trace, stage))
+      == @form_at(family[at].word, stage)
+  }
+
+  cluster.group_by(at => family[at].form_before(stage))
+}
+
+// The merge of a cluster that's together after a stage, but entered it with these forms.
+fn Stemmer.merge_of(
+  self,
+  family: [Stemmed],
+  cluster: [Size],
+  stage: Size,
+  by_form: Map<Text, List<Size>>,
+) -> Merge {
+  proved require every member in family { @is_right(member) }
+  proved require stage < @rules.stages.size, @is_cluster(cluster, family, stage + 1)
+  proved require @is_grouping(by_form, family, cluster, stage), by_form.size > 1
+  claim @is_merge_of(result, family)
+  claim every i in cluster {
+    every j in cluster {
+      result.joins(family[i].word, family[j].word)
+        or any _, members in by_form { members.has(i) and members.has(j) }
+    }
+  }
+
+  first = family[cluster[0]]
+  branches = by_form.map((form, members) => Branch {
+    form,
+    rule: family[members[0]].change_in(stage),
+    words: members.map(at => family[at].word),
+  })
+
+  merge = Merge { form: first.form_before(stage + 1), stem: first.stem, branches }
+  spec entries = by_form.entry_list()
+  prove every b, branch in merge.branches {
+    branch.form == entries[b].key
+      and branch.words.size == entries[b].value.size
+      and every k, at in entries[b].value { branch.words[k] == family[at].word }
+  }
+
+  prove every b, branch in merge.branches {
+    every word in branch.words {
+      any at in cluster { entries[b].value.has(at) and family[at].word == word }
+    }
+  }
+
+  prove every branch in merge.branches { @is_branch(branch, merge, stage) }
+  prove @is_merge_in(merge, stage)
+  merge
 }
 
 fn Stemmed.form_before(self, stage: Int) -> Text {
@@ -78,5 +197,65 @@ fn Stemmed.form_before(self, stage: Int) -> Text {
 }
 
 fn Stemmed.change_in(self, stage: Int) -> Step? {
+  claim result == change_among(@trace, stage)
+
   @trace.first_where(step => step.stage == stage and step.changes_word())
+}
+
+// Whether the two words are in different branches of this merge.
+pub spec fn Merge.joins(self, first: Str, second: Str) -> Bool {
+  any i, own in @branches {
+    any j, other in @branches { i != j and own.words.has(first) and other.words.has(second) }
+  }
+}
+
+pub spec fn Merge.has_only(self, words: [Text]) -> Bool {
+  every branch in @branches {
+    every word in branch.words { words.has(word) }
+  }
+}
+
+// Whether some stage brings the branches together for good, by the rules that they name.
+pub spec fn Stemmer.is_true_merge(self, merge: Merge) -> Bool {
+  opaque
+
+  any stage in 0..@rules.stages.size { @is_merge_in(merge, stage) }
+}
+
+spec fn Stemmer.is_merge_in(self, merge: Merge, stage: Int) -> Bool {
+  opaque
+
+  merge.branches.size >= 2
+    and (every branch in merge.branches { @is_branch(branch, merge, stage) })
+    and every i, own in merge.branches {
+      every j, other in merge.branches {
+        if i != j {
+          own.form != other.form and every first in own.words {
+            every second in other.words { @stay_together(first, second, stage + 1) }
+          }
+        }
+      }
+    }
+}
+
+// Whether the branch's words enter the stage with its form, and its rule gives them the merge's.
+spec fn Stemmer.is_branch(self, branch: Branch, merge: Merge, stage: Int) -> Bool {
+  not branch.words.is_empty()
+    and @is_change(branch.rule, stage, branch.form, merge.form)
+    and every word in branch.words {
+      @form_at(word, stage) == branch.form
+        and @form_at(word, stage + 1) == merge.form
+        and @stem_by(@rules, word) == merge.stem
+    }
+}
+
+// Whether this is the rule that fires on `before` in a stage, or is none and nothing changed.
+spec fn Stemmer.is_change(self, rule: Step?, stage: Int, before: [u8], after: [u8]) -> Bool {
+  step = rule else return before == after
+  before != after and step.stage == stage and @is_fired(step, before)
+}
+
+// Whether two words have the same form when they reach this stage, and ever after.
+spec fn Stemmer.stay_together(self, first: Str, second: Str, stage: Int) -> Bool {
+  every later in stage..=@rules.stages.size { @form_at(first, later) == @form_at(second, later) }
 }

@@ -41,15 +41,34 @@ pub spec fn RuleTable.negating(self, stage: Int, rule: Int) -> RuleTable {
   RuleTable { ..self, stages: @stages.with_item_at(stage, @stages[stage].negating(rule)) }
 }
 
-// Whether the stem is right, and the trace gives the right form at every stage.
+// Whether the stem is right, and the trace gives the right form and rule at every stage.
 spec fn Stemmer.is_right(self, stemmed: Stemmed) -> Bool {
   stemmed.stem == @form_at(stemmed.word, @rules.stages.size)
     and every stage in 0..=@rules.stages.size {
       traces.replayed(stemmed.word, steps_before(stemmed.trace, stage))
         == @form_at(stemmed.word, stage)
     }
+    and every stage in 0..@rules.stages.size {
+      @is_change(
+        change_among(stemmed.trace, stage),
+        stage,
+        @form_at(stemmed.word, stage),
+        @form_at(stemmed.word, stage + 1),
+      )
+    }
 }
 
 spec fn steps_before(trace: [Step], stage: Int) -> [Step] {
   trace[..trace.count(step => step.stage < stage)]
+}
+
+spec fn change_among(trace: [Step], stage: Int) -> Step? {
+  trace.first_where(step => step.stage == stage and step.suffix != step.replacement)
+}
+
+// Whether the step names the rule that its stage chooses for this form.
+spec fn Stemmer.is_fired(self, step: Step, form: [u8]) -> Bool {
+  step.stage < @rules.stages.size
+    and is_step_of(step, @rules.stages[step.stage])
+    and @rules.stages[step.stage].choice(form, @rules.alphabet) == step.rule
 }

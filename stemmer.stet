@@ -3,7 +3,7 @@
 pub module
 
 part audit, english, merges, model, splits, wording
-part proofs/model, proofs/splits
+part proofs/merges, proofs/model, proofs/splits
 
 import ./conditions
 import ./stages { IndexedStage }

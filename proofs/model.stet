@@ -1,7 +1,7 @@
 // Lemmas about the plain definition in model.stet.
 part of stemmer
 
-// A trace that follows the rules gives the right form at every stage.
+// A trace that follows the rules gives the right form and rule at every stage.
 proof fn trace_gives_forms(stemmer: Stemmer, word: Str, trace: [Step], count: Int) {
   require stemmer.follows_rules(word, trace, count)
   decreases count
@@ -11,12 +11,28 @@ proof fn trace_gives_forms(stemmer: Stemmer, word: Str, trace: [Step], count: In
     traces.replayed(word, steps_before(trace, stage)) == stemmer.rules.run(word, 0, stage)
   }
 
+  claim every stage in 0..count {
+    stemmer.is_change(
+      change_among(trace, stage),
+      stage,
+      stemmer.rules.run(word, 0, stage),
+      stemmer.rules.run(word, 0, stage + 1),
+    )
+  }
+
   if count > 0 {
     has_fired = trace.size > 0 and trace[trace.size - 1].stage == count - 1
     earlier = if has_fired { trace[..trace.size - 1] } else { trace }
     trace_gives_forms(stemmer, word, earlier, count - 1)
     prove every stage in 0..count { steps_before(trace, stage) == steps_before(earlier, stage) }
     prove steps_before(trace, count) == trace
+    prove every stage in 0..count - 1 { change_among(trace, stage) == change_among(earlier, stage) }
+    prove change_among(trace, count - 1)
+      == if has_fired and trace[trace.size - 1].suffix != trace[trace.size - 1].replacement {
+        some(trace[trace.size - 1])
+      } else {
+        none
+      }
   }
 }
 
