@@ -107,8 +107,9 @@ For every table and word, in any call that returns:
 - An audit reports a group as split exactly when two of its words get different stems.
 - Every cause of a split is true: with that rule's condition negated, or that rule taken out, or the word not left alone, the word gets the stem that the cause names.
 - If taking one rule out of the table would join two words in different parts of a split, the split names that rule as a cause for one of them.
+- Any two words that share a stem but no group are reported as wrongly merged, with the rules that brought them together. No other word is.
 
 ## What's only tested
 - That the English table is Porter's. The tests compare 365 words with SQLite's Porter stemmer.
-- Which words each rule merges, the wrong merges, and a split's parts and causes. These are compared with slow, plain models on generated tables.
+- Which words each rule merges, and a split's parts and causes. These are compared with slow, plain models on generated tables.
 - The wording of the reports.

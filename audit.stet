@@ -18,7 +18,13 @@ pub fn Stemmer.audit(self, groups: [List<Text>]) -> Audit {
     @keeps_together(group) == not any split in result.splits { split.group == at }
   }
 
-  var splits = List<Split>(), groups_of = Map<Text, List<Size>>()
+  claim every wrong in result.wrong_merges {
+    @is_true_merge(wrong.merge) and wrong.is_wrong(groups)
+  }
+
+  claim @lists_every_wrong_pair(result.wrong_merges, groups)
+
+  var splits = List<Split>()
   for at, group in groups {
     invariant every split in splits {
       split.group < at and @has_true_causes(split, groups[split.group])
@@ -30,32 +36,163 @@ pub fn Stemmer.audit(self, groups: [List<Text>]) -> Audit {
     }
 
     if @find_split(at, group) is some(split) { splits.push(split) }
-    for word in Set.of(group) { groups_of.get_or_insert(word, []).push(at) }
   }
 
-  merges = @find_merges(Set.of(groups_of.keys()))
-  Audit { splits, wrong_merges: merges.filter_map(merge => wrong_part(merge, groups_of)) }
+  Audit { splits, wrong_merges: @wrong_merges(groups) }
 }
 
 pub fn Audit.is_clean(self) -> Bool { @splits.is_empty() and @wrong_merges.is_empty() }
 
+fn Stemmer.wrong_merges(self, groups: [List<Text>]) -> List<WrongMerge> {
+  claim every wrong in result { @is_true_merge(wrong.merge) and wrong.is_wrong(groups) }
+  claim @lists_every_wrong_pair(result, groups)
+
+  groups_of = groups_by_word(groups)
+  words = Set.of(groups_of.keys())
+  merges = @find_merges(words)
+  prove every word: Text { words.has(word) == groups_of.has(word) }
+  prove every group in groups {
+    every word in group { words.has(word) }
+  }
+
+  prove every first in words {
+    every second in words {
+      are_apart(groups_of, first, second) == are_strangers(groups, first, second)
+    }
+  } by {
+    apart_means_strangers(groups, groups_of, first, second)
+  }
+
+  var found = List<WrongMerge>()
+  for done, merge in merges {
+    invariant every wrong in found { @is_true_merge(wrong.merge) and wrong.is_wrong(groups) }
+    invariant every earlier in merges[..done] {
+      every first in words {
+        every second in words {
+          if earlier.joins(first, second) and are_apart(groups_of, first, second) {
+            any wrong in found { wrong.merge.joins(first, second) }
+          }
+        }
+      }
+    }
+
+    proof branches_differ(self, merge)
+    wrong = wrong_part(merge, groups_of) else continue
+    proof part_is_true(self, wrong.merge, merge)
+    proof part_is_wrong(wrong, groups, groups_of)
+    found.push(wrong)
+  }
+
+  prove every first in words {
+    every second in words {
+      if are_strangers(groups, first, second)
+          and @stem_by(@rules, first) == @stem_by(@rules, second) {
+        any wrong in found { wrong.merge.joins(first, second) }
+      }
+    }
+  } by {
+    prove first != second and lists_pair(merges, first, second)
+  }
+
+  found
+}
+
+fn groups_by_word(groups: [List<Text>]) -> Map<Text, List<Size>> {
+  claim is_index(result, groups, groups.size)
+
+  var groups_of = Map<Text, List<Size>>()
+  for at, group in groups {
+    invariant is_index(groups_of, groups, at)
+
+    spec before = groups_of
+    words = Set.of(group)
+    for word in words {
+      invariant every _, positions in groups_of { not positions.is_empty() }
+      invariant every other: Text {
+        every position: Size {
+          lists_group(groups_of, other, position)
+            == (lists_group(before, other, position)
+              or (position == at and group.has(other) and not _rest.has(other)))
+        }
+      }
+
+      groups_of.get_or_insert(word, []).push(at)
+    }
+  }
+
+  groups_of
+}
+
 fn wrong_part(merge: Merge, groups_of: Map<Text, List<Size>>) -> WrongMerge? {
+  proved require have_different_forms(merge.branches)
+  proved require every branch in merge.branches {
+    every word in branch.words { groups_of.has(word) }
+  }
+
+  claim if result is some(wrong) {
+    is_part_of(wrong.merge, merge) and has_only_strangers(wrong, groups_of)
+  }
+
+  claim every first: Text {
+    every second: Text {
+      if merge.joins(first, second) and are_apart(groups_of, first, second) {
+        result is some(wrong) and wrong.merge.joins(first, second)
+      }
+    }
+  }
+
   // Words with the same groups count once here, so that a large group isn't compared pair by pair.
   memberships = merge.branches.map(branch => Set.of(branch.words.map(word => groups_of[word])))
+  prove are_memberships(memberships, merge, groups_of)
 
   var branches = List<Branch>(), groups = Set<Size>()
   for at, branch in merge.branches {
-    words = branch.words.filter(word => meets_stranger(groups_of[word], at, memberships))
-    for word in words { groups.extend(groups_of[word]) }
+    invariant are_wronged(branches, merge, groups_of, at) and have_different_forms(branches)
+    invariant every group: Size {
+      groups.has(group) == any kept in branches {
+        any word in kept.words { lists_group(groups_of, word, group) }
+      }
+    }
+
+    words = wronged_words(merge, at, groups_of, memberships)
+    spec before = groups
+    for seen, word in words {
+      invariant every group: Size {
+        groups.has(group)
+          == (before.has(group)
+            or any earlier in words[..seen] { lists_group(groups_of, earlier, group) })
+      }
+
+      groups.extend(groups_of[word])
+    }
+
     if not words.is_empty() { branches.push(Branch { ..branch, words }) }
   }
 
+  proof wronged_keep_their_pairs(branches, merge, groups_of)
   if branches.is_empty() { return none }
   WrongMerge { groups: groups.keys().sorted(), merge: Merge { ..merge, branches } }
 }
 
+// The words of one branch that share no group with some word of another.
+fn wronged_words(
+  merge: Merge,
+  at: Size,
+  groups_of: Map<Text, List<Size>>,
+  memberships: [Set<List<Size>>],
+) -> List<Text> {
+  proved require at < merge.branches.size, are_memberships(memberships, merge, groups_of)
+  claim every word: Text { result.has(word) == is_wronged(word, merge, at, groups_of) }
+
+  merge.branches[at].words.filter(word => meets_stranger(groups_of[word], at, memberships))
+}
+
 // Whether some word of another branch is in none of these groups.
 fn meets_stranger(groups: [Size], own_branch: Size, memberships: [Set<List<Size>>]) -> Bool {
+  claim result == any at, branch in memberships {
+    at != own_branch and any theirs in branch { are_disjoint(groups, theirs) }
+  }
+
   for at, branch in memberships {
     if at != own_branch and branch.any(theirs => not theirs.any(group => groups.has(group))) {
       return true
@@ -70,4 +207,51 @@ pub spec fn Stemmer.keeps_together(self, words: [Text]) -> Bool {
   every first in words {
     every second in words { @stem(first).stem == @stem(second).stem }
   }
+}
+
+// Whether any two words that share a stem but no group are in different branches of some report.
+pub spec fn Stemmer.lists_every_wrong_pair(
+  self,
+  reports: [WrongMerge],
+  groups: [List<Text>],
+) -> Bool {
+  every own in groups {
+    every first in own {
+      every other in groups {
+        every second in other {
+          if are_strangers(groups, first, second)
+              and @stem_by(@rules, first) == @stem_by(@rules, second) {
+            any wrong in reports { wrong.merge.joins(first, second) }
+          }
+        }
+      }
+    }
+  }
+}
+
+// Whether each word meets one that it shares no group with, and the groups are just those words'.
+pub spec fn WrongMerge.is_wrong(self, groups: [List<Text>]) -> Bool {
+  opaque
+
+  (every branch in @merge.branches {
+    every word in branch.words {
+      any other in @merge.branches {
+        other.form != branch.form
+          and any stranger in other.words { are_strangers(groups, word, stranger) }
+      }
+    }
+  })
+    and every at: Size {
+      @groups.has(at)
+        == (at < groups.size and any branch in @merge.branches {
+          any word in branch.words { groups[at].has(word) }
+        })
+    }
+}
+
+// Whether each word is in some group, and no group has both.
+spec fn are_strangers(groups: [List<Text>], first: Text, second: Text) -> Bool {
+  (any group in groups { group.has(first) })
+    and (any group in groups { group.has(second) })
+    and not any group in groups { group.has(first) and group.has(second) }
 }

@@ -3,7 +3,7 @@
 pub module
 
 part audit, english, merges, model, splits, wording
-part proofs/merges, proofs/model, proofs/splits
+part proofs/audit, proofs/merges, proofs/model, proofs/splits
 
 import ./conditions
 import ./stages { IndexedStage }
