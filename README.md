@@ -108,8 +108,9 @@ For every table and word, in any call that returns:
 - Every cause of a split is true: with that rule's condition negated, or that rule taken out, or the word not left alone, the word gets the stem that the cause names.
 - If taking one rule out of the table would join two words in different parts of a split, the split names that rule as a cause for one of them.
 - Any two words that share a stem but no group are reported as wrongly merged, with the rules that brought them together. No other word is.
+- `merges` lists every pair of words that share a stem, under each rule that brought them together.
 
 ## What's only tested
 - That the English table is Porter's. The tests compare 365 words with SQLite's Porter stemmer.
-- Which words each rule merges, and a split's parts and causes. These are compared with slow, plain models on generated tables.
+- A split's parts and causes. These are compared with slow, plain models on generated tables.
 - The wording of the reports.

@@ -13,13 +13,88 @@ pub data RuleMerges { rule: Step, merges: List<Merge> }
 // Says which of these words each rule merges, in the table's order. It leaves out a rule that only
 // shortens words and brings none together.
 pub fn Stemmer.merges(self, words: [Text]) -> List<RuleMerges> {
-  var by_rule = Map<Step, List<Merge>>()
-  for merge in @find_merges(Set.of(words)) {
-    for rule in merge.rules() { by_rule.get_or_insert(rule, []).push(merge) }
+  claim every entry in result {
+    every merge in entry.merges {
+      @is_true_merge(merge) and merge.has_only(words) and merge.names(entry.rule)
+    }
   }
 
-  var report = by_rule.map((rule, merges) => RuleMerges { rule, merges })
+  claim every first in words {
+    every second in words {
+      if first != second and @stem_by(@rules, first) == @stem_by(@rules, second) {
+        any entry in result {
+          any merge in entry.merges { merge.joins(first, second) }
+        }
+      }
+    }
+  }
+
+  // A merge that several rules make is listed under each of them.
+  claim every entry in result {
+    every merge in entry.merges { is_under_its_rules(merge, result) }
+  }
+
+  merges = @find_merges(Set.of(words))
+  report = by_rule(merges)
+  prove every merge in merges {
+    any branch in merge.branches { branch.rule is not none }
+  } by {
+    some_branch_has_a_rule(self, merge)
+  }
+
+  prove every merge in merges {
+    any entry in report { entry.merges.has(merge) }
+  }
+
+  report
+}
+
+fn by_rule(merges: [Merge]) -> List<RuleMerges> {
+  claim every entry in result {
+    every merge in entry.merges { merges.has(merge) and merge.names(entry.rule) }
+  }
+
+  claim every merge in merges { is_under_its_rules(merge, result) }
+
+  var merges_of = Map<Step, List<Merge>>()
+  for done, merge in merges {
+    invariant every rule, listed in merges_of {
+      every filed in listed { merges.has(filed) and filed.names(rule) }
+    }
+
+    invariant every earlier in merges[..done] {
+      every branch in earlier.branches {
+        if branch.rule is some(rule) { is_filed(earlier, rule, merges_of) }
+      }
+    }
+
+    rules = merge.rules()
+    for seen, rule in rules {
+      invariant every other, listed in merges_of {
+        every filed in listed { merges.has(filed) and filed.names(other) }
+      }
+
+      invariant every earlier in merges[..done] {
+        every branch in earlier.branches {
+          if branch.rule is some(other) { is_filed(earlier, other, merges_of) }
+        }
+      }
+
+      invariant every other in rules[..seen] { is_filed(merge, other, merges_of) }
+
+      merges_of.get_or_insert(rule, []).push(merge)
+    }
+  }
+
+  var report = merges_of.map((rule, listed) => RuleMerges { rule, merges: listed })
+  prove every rule, listed in merges_of {
+    any entry in report { entry.rule == rule and entry.merges == listed }
+  }
+
+  prove every merge in merges { is_under_its_rules(merge, report) }
+  spec unsorted = report
   report.sort_by(entry => entry.rule.position())
+  prove every entry in unsorted { report.has(entry) }
   report
 }
 
@@ -206,6 +281,18 @@ fn Stemmed.change_in(self, stage: Int) -> Step? {
 pub spec fn Merge.joins(self, first: Str, second: Str) -> Bool {
   any i, own in @branches {
     any j, other in @branches { i != j and own.words.has(first) and other.words.has(second) }
+  }
+}
+
+pub spec fn Merge.names(self, rule: Step) -> Bool {
+  any branch in @branches { branch.rule == rule }
+}
+
+pub spec fn is_under_its_rules(merge: Merge, report: [RuleMerges]) -> Bool {
+  every branch in merge.branches {
+    if branch.rule is some(rule) {
+      any entry in report { entry.rule == rule and entry.merges.has(merge) }
+    }
   }
 }
 
