@@ -104,7 +104,7 @@ For every table and word, in any call that returns:
 - A protected word comes back untouched, with an empty trace.
 - A word that isn't empty never gets an empty stem.
 - Replaying a word's trace on it succeeds, and gives exactly its stem.
-- An audit reports a group as split exactly when two of its words get different stems.
+- An audit reports a group as split exactly when two of its words get different stems. Its parts sort all of its words by stem.
 - Every cause of a split is true: with that rule's condition negated, or that rule taken out, or the word not left alone, the word gets the stem that the cause names.
 - If taking one rule out of the table would join two words in different parts of a split, the split names that rule as a cause for one of them.
 - Any two words that share a stem but no group are reported as wrongly merged, with the rules that brought them together. No other word is.
@@ -112,5 +112,5 @@ For every table and word, in any call that returns:
 
 ## What's only tested
 - That the English table is Porter's. The tests compare 365 words with SQLite's Porter stemmer.
-- A split's parts and causes. These are compared with slow, plain models on generated tables.
+- A split's causes. These are compared with slow, plain models on generated tables.
 - The wording of the reports.

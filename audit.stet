@@ -12,6 +12,7 @@ pub data WrongMerge { groups: List<Size>, merge: Merge }
 // may be with "leaf" and with "leave", and that doesn't make those two belong together.
 pub fn Stemmer.audit(self, groups: [List<Text>]) -> Audit {
   claim every split in result.splits { split.group < groups.size }
+  claim every split in result.splits { @has_true_parts(split, groups[split.group]) }
   claim every split in result.splits { @has_true_causes(split, groups[split.group]) }
   claim every split in result.splits { @names_every_obstacle(split, groups[split.group]) }
   claim every at, group in groups {
@@ -30,6 +31,7 @@ pub fn Stemmer.audit(self, groups: [List<Text>]) -> Audit {
       split.group < at and @has_true_causes(split, groups[split.group])
     }
 
+    invariant every split in splits { @has_true_parts(split, groups[split.group]) }
     invariant every split in splits { @names_every_obstacle(split, groups[split.group]) }
     invariant every done in 0..at {
       @keeps_together(groups[done]) == not any split in splits { split.group == done }

@@ -27,6 +27,7 @@ fn Cause.rule(self) -> Step? {
 fn Stemmer.find_split(self, group: Size, words: [Text]) -> Split? {
   claim (result is none) == @keeps_together(words)
   claim if result is some(split) { split.group == group }
+  claim if result is some(split) { @has_true_parts(split, words) }
   claim if result is some(split) { @has_true_causes(split, words) }
   claim if result is some(split) { @names_every_obstacle(split, words) }
 
@@ -38,11 +39,27 @@ fn Stemmer.find_split(self, group: Size, words: [Text]) -> Split? {
     any member in members { member.word == word }
   }
 
-  parts = members.group_by(member => member.stem).map((stem, family) => part_of(stem, family))
-  Split { group, parts, causes: @causes(members) }
+  Split { group, parts: parts_of(members), causes: @causes(members) }
+}
+
+fn parts_of(members: [Stemmed]) -> List<Part> {
+  claim have_different_stems(result)
+  claim every member in members {
+    any part in result { part.words.has(member.word) }
+  }
+
+  claim every part in result {
+    not part.words.is_empty() and every word in part.words {
+      any member in members { member.word == word and member.stem == part.stem }
+    }
+  }
+
+  members.group_by(member => member.stem).map((stem, family) => part_of(stem, family))
 }
 
 fn part_of(stem: Str, family: [Stemmed]) -> Part {
+  claim result.stem == stem and result.words == family.map(member => member.word)
+
   steps = family.flat_map(member => member.trace.filter(step => step.changes_word()))
   rules = Set.of(steps).keys().sorted_by(step => step.position())
   Part { stem, words: family.map(member => member.word), rules }
@@ -216,6 +233,20 @@ fn Stemmer.finish(self, take form: Text, first: Size) -> Text {
 
   form
 }
+
+// Whether the parts sort all of the words by stem, and hold nothing else.
+pub spec fn Stemmer.has_true_parts(self, split: Split, words: [Text]) -> Bool {
+  have_different_stems(split.parts)
+    and (every word in words {
+      any part in split.parts { part.words.has(word) }
+    })
+    and every part in split.parts {
+      not part.words.is_empty()
+        and every word in part.words { words.has(word) and @stem_by(@rules, word) == part.stem }
+    }
+}
+
+spec fn have_different_stems(parts: [Part]) -> Bool { parts.all_distinct(part => part.stem) }
 
 // Whether each cause is true, is about a word of the group, and would change that word's stem.
 pub spec fn Stemmer.has_true_causes(self, split: Split, words: [Text]) -> Bool {
