@@ -215,7 +215,12 @@ fn Stemmer.group_by_form(
       == @form_at(family[at].word, stage)
   }
 
-  cluster.group_by(at => family[at].form_before(stage))
+  prove every at in cluster { traces.fits(family[at].word, family[at].trace) }
+  by_form = cluster.group_by(at => family[at].form_before(stage))
+  prove every at in cluster { by_form.has(family[at].form_before(stage)) }
+  prove every at in cluster { by_form[family[at].form_before(stage)].has(at) }
+  prove @is_grouping(by_form, family, cluster, stage)
+  by_form
 }
 
 // The merge of a cluster that's together after a stage, but entered it with these forms.
@@ -264,6 +269,8 @@ fn Stemmer.merge_of(
 }
 
 fn Stemmed.form_before(self, stage: Int) -> Text {
+  proved require traces.fits(@word, @trace)
+  claim never panics
   claim result == traces.replayed(@word, steps_before(@trace, stage))
 
   replay(@word, @trace[..@trace.count(step => step.stage < stage)]) catch _ {

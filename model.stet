@@ -43,7 +43,8 @@ pub spec fn RuleTable.negating(self, stage: Int, rule: Int) -> RuleTable {
 
 // Whether the stem is right, and the trace gives the right form and rule at every stage.
 spec fn Stemmer.is_right(self, stemmed: Stemmed) -> Bool {
-  stemmed.stem == @form_at(stemmed.word, @rules.stages.size)
+  traces.fits(stemmed.word, stemmed.trace)
+    and stemmed.stem == @form_at(stemmed.word, @rules.stages.size)
     and every stage in 0..=@rules.stages.size {
       traces.replayed(stemmed.word, steps_before(stemmed.trace, stage))
         == @form_at(stemmed.word, stage)

@@ -75,7 +75,10 @@ fn Stemmer.causes(self, members: [Stemmed]) -> List<Cause> {
   // For each stem that's at most one decision away, the stems of the parts that can reach it.
   var reached_from = Map<Text, Set<Text>>(), candidates = List<Cause>()
   for done, member in members {
-    invariant every cause in candidates { @is_about_one_of(cause, members) }
+    invariant every cause in candidates {
+      @is_about_one_of(cause, members) and reached_from.has(cause.stem_otherwise)
+    }
+
     invariant every earlier in members[..done] { @is_noted(earlier, candidates, reached_from) }
 
     spec listed = candidates
@@ -83,7 +86,10 @@ fn Stemmer.causes(self, members: [Stemmed]) -> List<Cause> {
     reached_from.get_or_insert(member.stem, Set()).add(member.stem)
     reversals = @reversals(member)
     for seen, candidate in reversals {
-      invariant every cause in candidates { @is_about_one_of(cause, members) }
+      invariant every cause in candidates {
+        @is_about_one_of(cause, members) and reached_from.has(cause.stem_otherwise)
+      }
+
       invariant every cause in listed { candidates.has(cause) }
       invariant every stem: Text {
         every origin: Text {
@@ -214,6 +220,10 @@ fn Stemmer.negations(self, word: Str, at: Size, form: Str, contenders: [Size]) -
 // The stem that a form would get if this were the rule that fired on it in a stage.
 fn Stemmer.stem_if_chosen(self, take form: Text, at: Size, choice: Size?) -> Text {
   proved require at < @rules.stages.size
+  proved require if choice is some(rule) {
+    rule < @rules.stages[at].rules.size and form.ends_with(@rules.stages[at].rules[rule].suffix)
+  }
+
   claim result == @rules.run(@rules.stages[at].after(choice, old form), at + 1, @rules.stages.size)
 
   if choice is some(rule) { @rules.stages[at].rules[rule].apply(edit form) }
@@ -222,6 +232,7 @@ fn Stemmer.stem_if_chosen(self, take form: Text, at: Size, choice: Size?) -> Tex
 
 // Runs the stages from `first` on.
 fn Stemmer.finish(self, take form: Text, first: Size) -> Text {
+  require first <= @indexed.size
   claim result == @rules.run(old form, first, @rules.stages.size)
 
   for done, indexed in @indexed[first..] {

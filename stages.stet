@@ -20,6 +20,7 @@ pub fn Rule.accepts(self, word: Str, alphabet: Alphabet) -> Bool {
 }
 
 pub fn Rule.apply(self, edit word: Text) {
+  require word.ends_with(@suffix)
   claim word == @applied(old word)
 
   traces.replace_suffix(edit word, @suffix, @replacement)

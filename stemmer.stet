@@ -2,6 +2,9 @@
 
 pub module
 
+// Most claims are about calls that return, so a panic would get past them.
+must only panic explicitly
+
 part audit, english, merges, model, splits, wording
 part proofs/audit, proofs/merges, proofs/model, proofs/splits
 
