@@ -1,6 +1,7 @@
 import stemmer { Audit, Stemmer, Step }
 
 import ./small_world { Word, World, rules_that_merge, spell }
+import ./wide_world { WideWorld }
 
 fn audit(groups: [List<Text>]) -> Audit { Stemmer(stemmer.english()).audit(groups) }
 
@@ -33,8 +34,15 @@ test "exactly the pairs with one stem and no group in common are wrongly merged"
   world: World,
   numbers: [[Word; 4]; 5],
 ) {
-  small = world.stemmer()
-  groups = numbers.map(group => group.map(word => spell(word)))
+  expect_wrong_merges(world.stemmer(), numbers.map(group => group.map(word => spell(word))))
+}
+
+test "the wrong merges are exact for tables of any shape and alphabet" (seed: u64) {
+  world = WideWorld(seed)
+  expect_wrong_merges(world.stemmer, world.groups)
+}
+
+fn expect_wrong_merges(small: Stemmer, groups: [List<Text>]) {
   are_strangers = Set.of(strangers(groups))
 
   var listed = Map<(Text, Text), Set<Step>>()
@@ -51,7 +59,8 @@ test "exactly the pairs with one stem and no group in common are wrongly merged"
 
     expect wronged.size >= 2
     expect wronged == Set.of(wrong.merge.branches.flat_map(branch => branch.words))
-    expect wrong.groups == [0, 1, 2, 3, 4].filter(at => groups[at].any(word => wronged.has(word)))
+    positions = List.filled_by(groups.size, at => at)
+    expect wrong.groups == positions.filter(at => groups[at].any(word => wronged.has(word)))
   }
 
   merged = strangers(groups).filter(((a, b)) => small.stem(a).stem == small.stem(b).stem)

@@ -2,6 +2,7 @@
 import stemmer { Cause, Rule, RuleTable, Stage, Stemmer, Step }
 
 import ./small_world { World, every_word, steps_of, without }
+import ./wide_world { WideWorld }
 
 fn one_stage(take rules: List<Rule>) -> RuleTable {
   RuleTable { stages: [Stage { name: "plural", rules }] }
@@ -99,12 +100,20 @@ fn rule_of(cause: Cause) -> Step? {
   }
 }
 
-// Each pair is audited alone, so that no third word can get the rule named for it.
 test "a split names every rule whose removal would join two of its words" (world: World) {
-  small = world.stemmer()
+  expect_blame(world.stemmer(), every_word())
+}
+
+test "a split names those rules for tables of any shape and alphabet" (seed: u64) {
+  world = WideWorld(seed)
+  expect_blame(world.stemmer, world.words)
+}
+
+// Each pair is audited alone, so that no third word can get the rule named for it.
+fn expect_blame(small: Stemmer, words: [Text]) {
   for rule in steps_of(small) {
-    changed = without(small, rule)
-    for _, joined in every_word().group_by(word => changed.stem(word).stem) {
+    changed = without(small, rule, words)
+    for _, joined in words.group_by(word => changed.stem(word).stem) {
       for at, first in joined {
         for second in joined[at + 1..] {
           for split in small.audit([[first, second]]).splits {

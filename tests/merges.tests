@@ -1,6 +1,7 @@
 import stemmer { Branch, Merge, Rule, RuleTable, Stage, Stemmer, Step }
 
-import ./small_world { World, every_word, rules_that_merge }
+import ./small_world { World, every_word, rules_that_merge, steps_of }
+import ./wide_world { WideWorld }
 
 test "each rule lists the words that it brought together" {
   english = Stemmer(stemmer.english())
@@ -33,9 +34,24 @@ expect Stemmer(stemmer.english()).merges([]).is_empty()
 expect Stemmer(RuleTable { stages: [] }).merges(["cat", "cats"]).is_empty()
 
 test "every pair of words is listed under just the rules that merge it" (world: World) {
-  small = world.stemmer()
+  expect_merges(world.stemmer(), every_word())
+}
+
+test "the merges are exact for tables of any shape and alphabet" (seed: u64) {
+  world = WideWorld(seed)
+  expect_merges(world.stemmer, world.words)
+}
+
+fn expect_merges(small: Stemmer, words: [Text]) {
+  report = small.merges(words)
+  rules = report.map(entry => entry.rule)
+  expect rules == steps_of(small).filter(step => rules.has(step))
+  expect report.all(
+    entry => not entry.merges.is_empty() and entry.merges.size == Set.of(entry.merges).size
+  )
+
   var listed = Map<(Text, Text), Set<Step>>()
-  for entry in small.merges(every_word()) {
+  for entry in report {
     for merge in entry.merges {
       own = merge.branches.first_where(branch => branch.rule == entry.rule) else panic("no branch")
       expect merge.form == stemmer.replay(own.form, [entry.rule])
@@ -48,8 +64,8 @@ test "every pair of words is listed under just the rules that merge it" (world: 
     }
   }
 
-  for first in every_word() {
-    for second in every_word().filter(word => word > first) {
+  for first in words {
+    for second in words.filter(word => word > first) {
       expect (listed.get((first, second)) else Set()) == rules_that_merge(small, first, second)
     }
   }

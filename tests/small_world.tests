@@ -31,19 +31,19 @@ pub fn steps_of(small: Stemmer) -> List<Step> {
   steps
 }
 
-// The same stemmer, with one rule taken out of its table.
-pub fn without(small: Stemmer, step: Step) -> Stemmer {
+// The same stemmer as far as these words go, with one rule taken out of its table.
+pub fn without(small: Stemmer, step: Step, words: [Text]) -> Stemmer {
   var changed = copy small.rules
   _ = changed.stages[step.stage].rules.remove(step.rule)
-  Stemmer(changed, every_word().filter(word => small.protects(word)))
+  Stemmer(changed, words.filter(word => small.protects(word)))
 }
 
-// The same stemmer, with one rule's condition negated.
-pub fn negating(small: Stemmer, step: Step) -> Stemmer {
+// The same stemmer as far as these words go, with one rule's condition negated.
+pub fn negating(small: Stemmer, step: Step, words: [Text]) -> Stemmer {
   var changed = copy small.rules
   edit rule = changed.stages[step.stage].rules[step.rule]
   rule.condition = :none_of([rule.condition])
-  Stemmer(changed, every_word().filter(word => small.protects(word)))
+  Stemmer(changed, words.filter(word => small.protects(word)))
 }
 
 fn SmallRule.spelled(self) -> Rule {

@@ -1,6 +1,7 @@
 import stemmer { Cause, Decision, RuleTable, Split, Stemmer }
 
 import ./small_world { Word, World, negating, spell, steps_of, without }
+import ./wide_world { WideWorld }
 
 fn split_of(take group: List<Text>, protected: [Text] = []) -> Split {
   [split] = Stemmer(stemmer.english(), protected).audit([group]).splits else panic("not one split")
@@ -54,8 +55,15 @@ test "a word that's both protected and too short has one cause for the two" {
 expect Stemmer(stemmer.english()).audit([[], ["cat"], ["dog", "dogs"]]).splits.is_empty()
 
 test "exactly the groups with several stems are split" (world: World, numbers: List<[Word; 3]>) {
-  small = world.stemmer()
-  groups = numbers.map(group => group.map(word => spell(word)))
+  expect_splits(world.stemmer(), numbers.map(group => group.map(word => spell(word))))
+}
+
+test "the splits are exact for tables of any shape and alphabet" (seed: u64) {
+  world = WideWorld(seed)
+  expect_splits(world.stemmer, world.groups)
+}
+
+fn expect_splits(small: Stemmer, groups: [List<Text>]) {
   splits = small.audit(groups).splits
   expect splits.map(split => split.group) == List
     .filled_by(groups.size, at => at)
@@ -67,7 +75,8 @@ test "exactly the groups with several stems are split" (world: World, numbers: L
     for part in split.parts {
       expect part.words == words.filter(word => small.stem(word).stem == part.stem)
       steps = part.words.flat_map(word => small.stem(word).trace)
-      expect Set.of(part.rules) == Set.of(steps.filter(step => step.suffix != step.replacement))
+      changes = steps.filter(step => step.suffix != step.replacement)
+      expect part.rules == steps_of(small).filter(step => changes.has(step))
     }
   }
 }
@@ -75,7 +84,7 @@ test "exactly the groups with several stems are split" (world: World, numbers: L
 // The plain model of a decision going the other way: stem the word again, by a table in which one
 // rule's condition is negated, or which lacks one rule, or which leaves no word alone.
 fn reversals(small: Stemmer, word: Str) -> List<Cause> {
-  if small.protects(word) or word.size < small.rules.min_letters {
+  if small.protects(word) or word.char_count() < small.rules.min_letters {
     decision: Decision = if small.protects(word) { :protected } else { :too_short }
     unguarded = Stemmer(RuleTable { ..small.rules, min_letters: 0 })
     return [Cause { word, decision, stem_otherwise: unguarded.stem(word).stem }]
@@ -89,10 +98,10 @@ fn reversals(small: Stemmer, word: Str) -> List<Cause> {
       :refused(step)
     }
 
-    if_negated = negating(small, step).stem(word).stem
+    if_negated = negating(small, step, [word]).stem(word).stem
     found.push(Cause { word, decision, stem_otherwise: if_negated })
 
-    if_removed = without(small, step).stem(word).stem
+    if_removed = without(small, step, [word]).stem(word).stem
     if if_removed != if_negated {
       found.push(Cause { word, decision: :in_the_way(step), stem_otherwise: if_removed })
     }
@@ -105,17 +114,26 @@ test "the causes are the decisions whose opposites would join two parts" (
   world: World,
   numbers: [Word; 4],
 ) {
-  small = world.stemmer()
-  words = Set.of(numbers.map(word => spell(word))).keys()
+  expect_causes(world.stemmer(), Set.of(numbers.map(word => spell(word))).keys())
+}
+
+test "the causes are exact for tables of any shape and alphabet" (seed: u64) {
+  world = WideWorld(seed)
+  expect_causes(world.stemmer, world.words)
+}
+
+fn expect_causes(small: Stemmer, words: [Text]) {
+  reversals_of = Map.of(words, word => (word, reversals(small, word)))
   var expected = List<Cause>()
   for word in words {
     stem = small.stem(word).stem
     others = words.filter(other => small.stem(other).stem != stem)
     within_reach = others.map(other => small.stem(other).stem)
-      + others.flat_map(other => reversals(small, other).map(cause => cause.stem_otherwise))
+      + others.flat_map(other => reversals_of[other].map(cause => cause.stem_otherwise))
 
-    expected += reversals(small, word)
-      .filter(cause => cause.stem_otherwise != stem and within_reach.has(cause.stem_otherwise))
+    expected += reversals_of[word].filter(
+      cause => cause.stem_otherwise != stem and within_reach.has(cause.stem_otherwise)
+    )
   }
 
   expect small.audit([words]).splits.flat_map(split => split.causes) == expected

@@ -1,0 +1,92 @@
+// Generated tables of many shapes, with every kind of condition, in alphabets whose letters take
+// one to four bytes. small_world.tests has denser tables, which are easier to read when one fails.
+import random { Rng }
+import stemmer { Alphabet, Condition, Rule, RuleTable, Sound, Stage, Stemmer }
+
+// The words are all different. Most end in some of the table's suffixes, so that its rules match.
+pub data WideWorld { stemmer: Stemmer, words: List<Text>, groups: List<List<Text>> }
+
+// The index of a stage goes by a word's last byte, which é, ĩ and 😩 share.
+const palette: List<Text> = ["a", "b", "y", "é", "ĩ", "の", "😩"]
+
+pub fn WideWorld.new(seed: u64) -> WideWorld {
+  var rng = random.new(seed), letters = copy palette
+  rng.shuffle(edit letters)
+  letters.truncate(2 + rng.below(3))
+
+  rules = draw_table(edit rng, letters)
+  words = Set.of(List.filled_by(24, _ => draw_word(edit rng, letters, rules))).keys()
+  protected = List.filled_by(rng.below(4), _ => pick(edit rng, words))
+  groups =
+    List.filled_by(rng.below(9), _ => List.filled_by(rng.below(7), _ => pick(edit rng, words)))
+  WideWorld { stemmer: Stemmer(rules, protected), words, groups }
+}
+
+fn draw_table(edit rng: Rng, letters: [Text]) -> RuleTable {
+  stages = List.filled_by(rng.below(7), at => Stage {
+    name: "stage {at}",
+    rules: List.filled_by(rng.below(9), _ => Rule {
+      suffix: draw_text(edit rng, letters, 3),
+      replacement: draw_text(edit rng, letters, 2),
+      condition: draw_condition(edit rng, letters, 2),
+    }),
+  })
+
+  vowels = draw_text(edit rng, letters, 2)
+  semivowels = draw_text(edit rng, letters, 2)
+  RuleTable { stages, alphabet: Alphabet { vowels, semivowels }, min_letters: rng.below(4) }
+}
+
+// `depth` is how many levels of conditions may be inside this one.
+fn draw_condition(edit rng: Rng, letters: [Text], depth: Int) -> Condition {
+  match rng.below(if depth > 0 { 14 } else { 11 }) {
+    0 => :has_vowel
+    1 => :measure_at_least(rng.below(4) - 1)
+    2 => :measure_at_most(rng.below(3) - 1)
+    3 => :letters_at_least(rng.below(4))
+    4 => :ends_in_sounds(List.filled_by(rng.below(3), _ => Sound.all[rng.below(2)]))
+    5 => :ends_in_one_of(draw_text(edit rng, letters, 2))
+    6 => :ends_in_double_consonant
+    11 => :all_of(draw_conditions(edit rng, letters, depth - 1))
+    12 => :any_of(draw_conditions(edit rng, letters, depth - 1))
+    13 => :none_of(draw_conditions(edit rng, letters, depth - 1))
+    else => :always
+  }
+}
+
+fn draw_conditions(edit rng: Rng, letters: [Text], depth: Int) -> List<Condition> {
+  List.filled_by(rng.below(4), _ => draw_condition(edit rng, letters, depth))
+}
+
+fn draw_word(edit rng: Rng, letters: [Text], rules: RuleTable) -> Text {
+  suffixes = rules.stages.flat_map(stage => stage.rules.map(rule => rule.suffix)) + letters
+  var word = draw_text(edit rng, letters, 2)
+  for _ in 0..rng.below(3) { word.add(pick(edit rng, suffixes)) }
+  word
+}
+
+fn draw_text(edit rng: Rng, letters: [Text], longest: Int) -> Text {
+  List.filled_by(rng.below(longest + 1), _ => pick(edit rng, letters)).join("")
+}
+
+fn pick(edit rng: Rng, choices: [Text]) -> Text { choices[rng.below(choices.size)] }
+
+test "these worlds often have wrong merges, and every kind of cause" {
+  var counts = Map<Text, Int>()
+  for seed in 0..100 {
+    world = WideWorld(u64(seed))
+    audit = world.stemmer.audit(world.groups)
+    for _ in audit.wrong_merges { counts.increment("wrong merge") }
+    for cause in audit.splits.flat_map(split => split.causes) {
+      counts.increment(match cause.decision {
+        :fired(_) => "fired"
+        :refused(_) => "refused"
+        :in_the_way(_) => "in the way"
+        :protected => "protected"
+        :too_short => "too short"
+      })
+    }
+  }
+
+  expect counts.size == 6 and counts.all((_, count) => count >= 10)
+}
