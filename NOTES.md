@@ -25,7 +25,8 @@
 9. Every cause is true: the change that it names does give that word that stem.
 
 ## Other rules
-- The English table doesn't undouble "yy" before -ed or -ing, as Porter's own code can.
+- Before -ed or -ing, the English table doesn't undouble "yy", capitals, accented letters or digits,
+  as Porter's own code can.
 - The English table counts capital vowels as vowels, so "Agreed" gives "Agre". Its suffixes are in
   lower case, so "CONNECTIONS" is left alone. Accented letters, digits and apostrophes are consonants.
 - The empty word is its own stem. Only a table with `min_letters: 0` can add to it.

@@ -111,6 +111,6 @@ For every table and word, in any call that returns:
 - `merges` lists every pair of words that share a stem, under each rule that brought them together.
 
 ## What's only tested
-- That the English table is Porter's. The tests compare 365 words with SQLite's Porter stemmer.
+- That the English table is Porter's. The tests compare 458 words with SQLite's Porter stemmer, and check 27 traces. Another test makes over 500 small slips in the table, in each rule and each part of a condition, and one of those words has to notice each.
 - A split's causes. These are compared with slow, plain models on generated tables.
 - The wording of the reports.
