@@ -31,12 +31,6 @@ pub fn Stemmer.audit(self, groups: [List<Text>]) -> Audit {
       split.group < at and @has_true_causes(split, groups[split.group])
     }
 
-    invariant every split in splits { @has_true_parts(split, groups[split.group]) }
-    invariant every split in splits { @names_every_obstacle(split, groups[split.group]) }
-    invariant every done in 0..at {
-      @keeps_together(groups[done]) == not any split in splits { split.group == done }
-    }
-
     if @find_split(at, group) is some(split) { splits.push(split) }
   }
 
@@ -67,7 +61,6 @@ fn Stemmer.wrong_merges(self, groups: [List<Text>]) -> List<WrongMerge> {
 
   var found = List<WrongMerge>()
   for done, merge in merges {
-    invariant every wrong in found { @is_true_merge(wrong.merge) and wrong.is_wrong(groups) }
     invariant every earlier in merges[..done] {
       every first in words {
         every second in words {

@@ -57,7 +57,6 @@ fn Alphabet.has_vowel(self, letters: Str) -> Bool {
   var previous: Sound? = none
   for letter in letters.chars {
     invariant @has_read(all, done, _rest, previous)
-    invariant every at in 0..done { not @is_vowel(all, at) }
 
     previous = @sound(letter, previous)
     prove (previous == :vowel) == @is_vowel(all, done)
@@ -140,8 +139,6 @@ fn is_among(letter: Char, choices: Str) -> Bool {
   claim result == utf8_chars(choices).has(Int(letter))
 
   for choice in choices.chars {
-    invariant utf8_chars(choices).has(Int(letter)) == utf8_chars(_rest).has(Int(letter))
-
     if choice == letter { return true }
   }
 

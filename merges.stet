@@ -38,8 +38,6 @@ pub fn Stemmer.merges(self, words: [Text]) -> List<RuleMerges> {
   report = by_rule(merges)
   prove every merge in merges {
     any branch in merge.branches { branch.rule is not none }
-  } by {
-    some_branch_has_a_rule(self, merge)
   }
 
   prove every merge in merges {
@@ -152,10 +150,11 @@ fn Stemmer.merges_of_family(self, family: [Stemmed]) -> List<Merge> {
   claim lists_every_pair(result, family)
 
   var merges = List<Merge>(), clusters: List<List<Size>> = [List.filled_by(family.size, at => at)]
-  prove every at in 0..family.size { clusters[0][at] == at and clusters[0].has(at) }
   for stage in reverse 0..@rules.stages.size {
-    invariant every merge in merges { @is_merge_of(merge, family) }
     invariant every cluster in clusters { @is_cluster(cluster, family, stage) }
+
+    // Two words stay in one cluster until a merge lists them. They differ at the start, so one
+    // does.
     invariant every i in 0..family.size {
       every j in 0..family.size {
         family[i].word == family[j].word
@@ -166,8 +165,6 @@ fn Stemmer.merges_of_family(self, family: [Stemmed]) -> List<Merge> {
 
     var earlier = List<List<Size>>()
     for done, cluster in clusters {
-      invariant every merge in merges { @is_merge_of(merge, family) }
-      invariant every members in earlier { @is_cluster(members, family, stage) }
       invariant every i in 0..family.size {
         every j in 0..family.size {
           family[i].word == family[j].word
@@ -192,10 +189,7 @@ fn Stemmer.merges_of_family(self, family: [Stemmed]) -> List<Merge> {
     }
   }
 
-  prove lists_every_pair(merges, family)
-  spec backward = merges
   merges.reverse()
-  prove every merge in backward { merges.has(merge) }
   merges
 }
 

@@ -129,12 +129,7 @@ fn Stemmer.reversals(self, stemmed: Stemmed) -> List<Cause> {
   }
 
   var found = List<Cause>()
-  for at in 0..@rules.stages.size {
-    invariant every cause in found { cause.word == word and @is_true(cause) }
-    invariant every done in 0..at { @covers_removals(found, word, done) }
-
-    found += @reversals_in(word, at, stemmed.form_before(at))
-  }
+  for at in 0..@rules.stages.size { found += @reversals_in(word, at, stemmed.form_before(at)) }
 
   found
 }
@@ -235,9 +230,7 @@ fn Stemmer.finish(self, take form: Text, first: Size) -> Text {
   require first <= @indexed.size
   claim result == @rules.run(old form, first, @rules.stages.size)
 
-  for done, indexed in @indexed[first..] {
-    invariant form == @rules.run(old form, first, first + done)
-
+  for indexed in @indexed[first..] {
     rule = indexed.choose(form, @rules.alphabet) else continue
     indexed.stage.rules[rule].apply(edit form)
   }

@@ -67,9 +67,10 @@ pub fn Stemmer.stem(self, word: Str) -> Stemmed {
 
   for at, stage in @indexed {
     invariant traces.fits(word, trace) and traces.replayed(word, trace) == stem
-    invariant stem == @rules.run(word, 0, at)
-    invariant if not word.is_empty() { not stem.is_empty() }
     invariant every step in trace { step.stage < at }
+
+    // The stem so far is the one that the plain definition gives.
+    invariant stem == @rules.run(word, 0, at)
 
     // The trace so far is the one that the stages before this one call for.
     invariant @follows_rules(word, trace, at)

@@ -139,12 +139,6 @@ proof fn wronged_keep_their_pairs(
     }
   }
 
-  prove every first: Text {
-    every second: Text {
-      are_apart(groups_of, first, second) == are_apart(groups_of, second, first)
-    }
-  }
-
   prove every i, own in merge.branches {
     every j, other in merge.branches {
       every first in own.words {
@@ -156,11 +150,6 @@ proof fn wronged_keep_their_pairs(
       }
     }
   }
-
-  prove each_meets_a_stranger(branches, groups_of)
-  prove if branches.size > 0 {
-    branches[0].words.size > 0 and branches[0].words.has(branches[0].words[0])
-  }
 }
 
 proof fn branches_differ(stemmer: Stemmer, merge: Merge) {
@@ -171,12 +160,6 @@ proof fn branches_differ(stemmer: Stemmer, merge: Merge) {
 proof fn part_is_true(stemmer: Stemmer, part: Merge, merge: Merge) {
   require stemmer.is_true_merge(merge), is_part_of(part, merge)
   claim stemmer.is_true_merge(part)
-
-  prove every stage in 0..stemmer.rules.stages.size {
-    if stemmer.is_merge_in(merge, stage) { stemmer.is_merge_in(part, stage) }
-  } by {
-    prove every kept in part.branches { stemmer.is_branch(kept, part, stage) }
-  }
 }
 
 proof fn part_is_wrong(wrong: WrongMerge, groups: [List<Text>], groups_of: Map<Text, List<Size>>) {
@@ -200,16 +183,4 @@ proof fn apart_means_strangers(
 ) {
   require is_index(groups_of, groups, groups.size)
   claim are_apart(groups_of, first, second) == are_strangers(groups, first, second)
-
-  prove every at, group in groups {
-    lists_group(groups_of, first, at) == group.has(first)
-      and lists_group(groups_of, second, at) == group.has(second)
-  }
-
-  if groups_of.get(first) is some(own) and groups_of.get(second) is some(theirs) {
-    prove lists_group(groups_of, first, own[0]) and lists_group(groups_of, second, theirs[0])
-    prove every at in theirs {
-      lists_group(groups_of, second, at) and own.has(at) == lists_group(groups_of, first, at)
-    }
-  }
 }

@@ -55,10 +55,3 @@ spec fn Stemmer.is_grouping(
 spec fn is_filed(merge: Merge, rule: Step, merges_of: Map<Step, List<Merge>>) -> Bool {
   merges_of.get(rule) is some(listed) and listed.has(merge)
 }
-
-// Two branches have different forms, so they can't both have the merge's already.
-proof fn some_branch_has_a_rule(stemmer: Stemmer, merge: Merge) {
-  require stemmer.is_true_merge(merge)
-  claim merge.branches.size >= 2
-    and (merge.branches[0].rule is not none or merge.branches[1].rule is not none)
-}

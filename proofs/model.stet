@@ -26,7 +26,6 @@ proof fn trace_gives_forms(stemmer: Stemmer, word: Str, trace: [Step], count: In
     trace_gives_forms(stemmer, word, earlier, count - 1)
     prove every stage in 0..count { steps_before(trace, stage) == steps_before(earlier, stage) }
     prove steps_before(trace, count) == trace
-    prove every stage in 0..count - 1 { change_among(trace, stage) == change_among(earlier, stage) }
     prove change_among(trace, count - 1)
       == if has_fired and trace[trace.size - 1].suffix != trace[trace.size - 1].replacement {
         some(trace[trace.size - 1])
@@ -78,24 +77,6 @@ proof fn outcome_without(stage: Stage, at: Size, choice: Int?, word: [u8], alpha
   prove every i in 0..smaller.rules.size {
     identical(smaller.rules[i], stage.rules[if i < at { i } else { i + 1 }])
   }
-
-  prove every i in 0..stage.rules.size {
-    if i != at {
-      identical(stage.rules[i], smaller.rules[if i < at { i } else { i - 1 }])
-    }
-  }
-
-  prove every i in 0..smaller.rules.size {
-    smaller.may_fire(i, word, alphabet, none)
-      == stage.may_fire(if i < at { i } else { i + 1 }, word, alphabet, at)
-  }
-
-  prove every i in 0..stage.rules.size {
-    if i != at {
-      smaller.may_fire(if i < at { i } else { i - 1 }, word, alphabet, none)
-        == stage.may_fire(i, word, alphabet, at)
-    }
-  }
 }
 
 // Negating a rule's condition changes whether it may fire, and nothing else.
@@ -119,15 +100,6 @@ proof fn outcome_negating(stage: Stage, at: Size, choice: Int?, word: [u8], alph
   require stage.contends(at, word, without: none), stage.rules[at].applied(word).size > 0
   require is_next_choice(stage, choice, at, word, alphabet)
   claim stage.negating(at).outcome(word, alphabet) == stage.after(choice, word)
-
-  negated = stage.negating(at)
-  prove every i in 0..stage.rules.size { negated.rules[i].suffix == stage.rules[i].suffix }
-  prove every i in 0..stage.rules.size {
-    negated.may_fire(i, word, alphabet, none)
-      == (stage.may_fire(i, word, alphabet, none) != (i == at))
-  }
-
-  prove negated.choice(word, alphabet) == choice
 }
 
 // Whether `choice` is the first rule that may fire, once the one at `at` does the opposite.

@@ -71,18 +71,11 @@ proof fn removal_is_like_negation(
     prove every other in 0..stage.rules.size {
       stage.may_fire(other, form, rules.alphabet, rule)
         == (other != rule and stage.may_fire(other, form, rules.alphabet, none))
-    } by {
-      cases contenders == [rule]
     }
 
     choice = range_list(0, stage.rules.size)
       .find_where(other => stage.may_fire(other, form, rules.alphabet, rule))
     stem_without(stemmer, word, at, rule, choice)
-    if stage.choice(form, rules.alphabet) == rule {
-      stem_negating(stemmer, word, at, rule, choice)
-    } else {
-      prove choice == stage.choice(form, rules.alphabet)
-      one_stage_differs(rules, rules, at, word, rules.stages.size)
-    }
+    if stage.choice(form, rules.alphabet) == rule { stem_negating(stemmer, word, at, rule, choice) }
   }
 }
