@@ -43,6 +43,13 @@ test "a word with too few letters is left alone" {
   expect stemmer.stem("és").stem == "és" and stemmer.stem("its").stem == "it"
 }
 
+test "by default, only the empty word is too short" {
+  stages: List<Stage> = [Stage { name: "plural", rules: [Rule { suffix: "", replacement: "s" }] }]
+  expect Stemmer(RuleTable { stages }).stem("").stem == ""
+  expect Stemmer(RuleTable { stages }).stem("a").stem == "as"
+  expect Stemmer(RuleTable { stages, min_letters: 0 }).stem("").stem == "s"
+}
+
 test "no word is reduced to nothing" {
   stemmer = Stemmer(small_table())
   expect stemmer.stem("s").stem == "s" and stemmer.stem("ings").stem == "ing"

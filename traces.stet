@@ -30,6 +30,11 @@ TraceMismatch is Shown {
 pub fn replay(word: Str, trace: [Step]) -> Text fails TraceMismatch {
   claim fails == not fits(word, trace)
   claim if succeeds { result == replayed(word, trace) }
+  claim if fails TraceMismatch { position } {
+    position < trace.size
+      and fits(word, trace[..position])
+      and not fits(word, trace[..position + 1])
+  }
 
   var form: Text = word
   for position, step in trace {

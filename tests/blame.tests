@@ -68,6 +68,14 @@ test "a rule that was refused isn't listed again for the same word and stem" {
     == ["ties would stem to tie, but a rule refused it (plural: -ies to -ie)"]
 }
 
+test "a rule is in the way even if another rule is a cause for the same word and stem" {
+  early = Stage { name: "early", rules: [Rule { suffix: "s", condition: :letters_at_least(9) }] }
+  expect causes(RuleTable { stages: [early] + plurals().stages }, ["movie", "movies"]) == [
+    "movies would stem to movie, but a rule refused it (early: drop -s)",
+    "movies would stem to movie, but a rule was in the way (plural: -ies to -y)",
+  ]
+}
+
 test "a rule that would leave nothing can't fire, but can be in the way" {
   rules = one_stage([Rule { suffix: "ies" }, Rule { suffix: "s" }])
   expect causes(rules, ["ie", "ies"])
