@@ -17,13 +17,6 @@ pub data Cause { word: Text, decision: Decision, stem_otherwise: Text }
 // and then `stem_otherwise` is the stem by a table without that rule.
 pub type Decision = fired(Step) | refused(Step) | in_the_way(Step) | protected | too_short
 
-fn Cause.rule(self) -> Step? {
-  match @decision {
-    :fired(rule) | :refused(rule) | :in_the_way(rule) => rule
-    :protected | :too_short => none
-  }
-}
-
 fn Stemmer.find_split(self, group: Size, words: [Text]) -> Split? {
   claim (result is none) == @keeps_together(words)
   claim if result is some(split) { split.group == group }
@@ -153,11 +146,12 @@ fn Stemmer.reversals_in(self, word: Str, at: Size, form: Str) -> List<Cause> {
   // If several rules have the longest suffix, taking one out is no different from its not firing.
   [only] = contenders else return found
   shorter = @indexed[at].choose(form, @rules.alphabet, without: only) else return found
-  step = @step(at, only)
   stem_otherwise = @stem_if_chosen(form, at, shorter)
   proof stem_without(self, word, at, only, shorter)
-  if not found.any(cause => cause.rule() == step and cause.stem_otherwise == stem_otherwise) {
-    found.push(Cause { word, decision: :in_the_way(step), stem_otherwise })
+
+  // Any cause so far is about this rule, which isn't listed twice for one stem.
+  if not found.any(cause => cause.stem_otherwise == stem_otherwise) {
+    found.push(Cause { word, decision: :in_the_way(@step(at, only)), stem_otherwise })
   }
 
   found
@@ -168,6 +162,10 @@ fn Stemmer.negations(self, word: Str, at: Size, form: Str, contenders: [Size]) -
   proved require at < @rules.stages.size, not @is_left_alone(word), form == @form_at(word, at)
   proved require @rules.stages[at].lists_contenders(contenders, form)
   claim every cause in result { cause.word == word and @is_true(cause) }
+  claim every cause in result {
+    any rule in contenders { cause.blames(at, rule) }
+  }
+
   claim if @rules.stages[at].choice(form, @rules.alphabet) is some(rule) {
     any cause in result {
       cause.blames(at, rule) and cause.stem_otherwise == @stem_by(@rules.negating(at, rule), word)
