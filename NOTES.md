@@ -22,7 +22,8 @@
    brought them together, and no others are.
 8. If taking one rule out of the table would give two words in different parts of a split the same
    stem, that split names that rule as a cause.
-9. Every cause is true: the change that it names does give that word that stem.
+9. Every cause is true: the change that it names does give that word that stem. To reverse a rule
+   that fired or refused is to negate its condition.
 
 ## Other rules
 - Before -ed or -ing, the English table doesn't undouble "yy", capitals, accented letters or digits,

@@ -98,19 +98,31 @@ Both reports are also plain data, whose fields are described in merges.stet, aud
 On one core, English takes about 0.4 s for a million words, and an audit of a million takes about 10 s and 1 GB.
 
 ## What's proved
-For every table and word, in any call that returns:
+These hold for every table, alphabet and word, in any call that returns. The claims compare the code with plain definitions, which are in model.stet and at the ends of the other files.
+
+**Stemming**
 - At most one rule fires in each stage. It's the first that has the longest matching suffix, whose condition holds, and that leaves some letters. If there's such a rule, it does fire, unless the word is protected or too short. The trace lists exactly those rules.
-- Each condition means what the table above says, in any alphabet, and whatever a letter's size in bytes.
+- Each condition means what its row above says, whatever a letter's size in bytes.
 - A protected word comes back untouched, with an empty trace.
 - A word that isn't empty never gets an empty stem.
-- Replaying a word's trace on it succeeds, and gives exactly its stem.
-- An audit reports a group as split exactly when two of its words get different stems. Its parts sort all of its words by stem.
-- Every cause of a split is true: with that rule's condition negated, or that rule taken out, or the word not left alone, the word gets the stem that the cause names.
-- If taking one rule out of the table would join two words in different parts of a split, the split names that rule as a cause for one of them.
-- Any two words that share a stem but no group are reported as wrongly merged, with the rules that brought them together. No other word is.
-- `merges` lists every pair of words that share a stem, under each rule that brought them together.
+- Replaying a word's trace on it succeeds, and gives exactly its stem. Any other replay fails just when a step doesn't fit, and names the first such step.
+
+**Splits**
+- An audit reports a group as split exactly when two of its words get different stems. The split has one part for each stem, with just the words that get it.
+- Every cause is true. It's about a word of that group, and names a stem that the word doesn't get now. The word does get that stem if the rule that fired or refused has its condition negated, if the rule that's in the way is taken out, or if the word isn't left alone. A word that's both protected and too short needs both of those lifted, though its cause only says "protected".
+- If taking one rule out of the table would join two words in different parts, the split names that rule as a cause for one of them.
+
+**Merges**
+- Any two words that share a stem but no group are in different branches of a wrong merge. Every word that's listed has such a partner there, and the merge's `groups` are just those words' groups.
+- `merges` lists every two words that share a stem, under each rule of the merge that joins them, and lists no other words.
+- In both reports, a merge's forms and stem are its words' own. Each branch names the rule that changed its words in the stage where they came together for good.
+
+No index is out of range and no lookup fails. A call can still run out of memory, or of stack if conditions are nested many thousands deep. `Rule.apply`, if you call it yourself, checks as it runs that the word has the suffix.
 
 ## What's only tested
-- That the English table is Porter's. The tests compare 458 words with SQLite's Porter stemmer, and check 27 traces. Another test makes over 500 small slips in the table, in each rule and each part of a condition, and one of those words has to notice each.
-- A split's causes. These are compared with slow, plain models on generated tables.
-- The wording of the reports.
+- **That the English table is Porter's.** The tests compare 458 words with SQLite's Porter stemmer, and check 27 traces. Another test makes over 500 small slips in the table, to each rule and each part of a condition, and one of those words has to notice each. SQLite differs on the whole words "ies", "sses" and "eed", where the table follows Porter.
+- **Which of the true causes a split lists,** beyond those above: that it has each decision whose reversal would help to join two parts, and no others, and that a rule is only "in the way" if it hid a shorter one.
+- **The rules that a part lists,** the order of the reports' entries, and that a repeated word counts once.
+- The default alphabet and `min_letters`, `is_clean`, and the wording of the reports.
+
+The reports are also compared with slow, plain models, on generated tables of up to six stages and eight rules in each, with every kind of condition, and letters of one to four bytes.
