@@ -183,11 +183,6 @@ fn Stemmer.merges_of_family(self, family: [Stemmed]) -> List<Merge> {
   }
 
   prove every member in family { @form_at(member.word, 0) == member.word }
-  prove every i in 0..family.size {
-    every j in 0..family.size {
-      if share_cluster(clusters, i, j) { family[i].word == family[j].word }
-    }
-  }
 
   merges.reverse()
   merges

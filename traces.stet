@@ -38,6 +38,7 @@ pub fn replay(word: Str, trace: [Step]) -> Text fails TraceMismatch {
 
   var form: Text = word
   for position, step in trace {
+    // The steps so far fit, and give this form.
     invariant fits(word, trace[..position]) and form == replayed(word, trace[..position])
 
     if not form.ends_with(step.suffix) { fail TraceMismatch { position } }
