@@ -29,3 +29,19 @@ test "the merges of 100 verbs with 100 endings fit in 32 MB" {
   expect tasks.isolated(limits: Limits { memory: 32 << 20 }, () => verbs.stemmer.merges(words).size)
     == 100
 }
+
+// Each has 4,096 words, from two for each stem to all of them for one.
+fn any_language() -> Language {
+  (stages, endings) = each((1, 2), (1, 16), (1, 256), (2, 8), (2, 64), (3, 16), (6, 2), (6, 4))
+  Language(roots: 4096 / endings.pow(stages), stages, endings)
+}
+
+// This is about twice what the costliest case below needs.
+const budget = Limits { cpu: :total(200ms), memory: 24 << 20 }
+
+test "the merges of so many words fit one budget, however the rules bring them together" {
+  language = any_language()
+  words = language.families.flatten()
+  rules = language.stemmer.rules.stages.sum(stage => stage.rules.size)
+  expect tasks.isolated(limits: budget, () => language.stemmer.merges(words).size) == rules
+}
