@@ -8,7 +8,9 @@ pub data Merge { form: Text, stem: Text, branches: List<Branch> }
 // Words that entered a merge as the same `form`. The rule is none if the stage didn't change them.
 pub data Branch { form: Text, rule: Step?, words: List<Text> }
 
-pub data RuleMerges { rule: Step, merges: List<Merge> }
+// A merge has a branch for each of its rules, and is listed under each of them. They share it,
+// since copies would take memory by the square of their number.
+pub data RuleMerges { rule: Step, merges: List<Frozen<Merge>> }
 
 // Says which of these words each rule merges, in the table's order. It leaves out a rule that only
 // shortens words and brings none together.
@@ -41,7 +43,7 @@ pub fn Stemmer.merges(self, words: [Text]) -> List<RuleMerges> {
   }
 
   prove every merge in merges {
-    any entry in report { entry.merges.has(merge) }
+    any entry in report { is_among(merge, entry.merges) }
   }
 
   report
@@ -49,15 +51,15 @@ pub fn Stemmer.merges(self, words: [Text]) -> List<RuleMerges> {
 
 fn by_rule(merges: [Merge]) -> List<RuleMerges> {
   claim every entry in result {
-    every merge in entry.merges { merges.has(merge) and merge.names(entry.rule) }
+    every merge in entry.merges { merges.has(merge.value) and merge.names(entry.rule) }
   }
 
   claim every merge in merges { is_under_its_rules(merge, result) }
 
-  var merges_of = Map<Step, List<Merge>>()
+  var merges_of = Map<Step, List<Frozen<Merge>>>()
   for done, merge in merges {
     invariant every rule, listed in merges_of {
-      every filed in listed { merges.has(filed) and filed.names(rule) }
+      every filed in listed { merges.has(filed.value) and filed.names(rule) }
     }
 
     invariant every earlier in merges[..done] {
@@ -67,9 +69,10 @@ fn by_rule(merges: [Merge]) -> List<RuleMerges> {
     }
 
     rules = merge.rules()
+    shared_merge = Frozen.of(merge)
     for seen, rule in rules {
       invariant every other, listed in merges_of {
-        every filed in listed { merges.has(filed) and filed.names(other) }
+        every filed in listed { merges.has(filed.value) and filed.names(other) }
       }
 
       invariant every earlier in merges[..done] {
@@ -80,7 +83,7 @@ fn by_rule(merges: [Merge]) -> List<RuleMerges> {
 
       invariant every other in rules[..seen] { is_filed(merge, other, merges_of) }
 
-      merges_of.get_or_insert(rule, []).push(merge)
+      merges_of.get_or_insert(rule, []).push(shared_merge)
     }
   }
 
@@ -287,9 +290,13 @@ pub spec fn Merge.names(self, rule: Step) -> Bool {
 pub spec fn is_under_its_rules(merge: Merge, report: [RuleMerges]) -> Bool {
   every branch in merge.branches {
     if branch.rule is some(rule) {
-      any entry in report { entry.rule == rule and entry.merges.has(merge) }
+      any entry in report { entry.rule == rule and is_among(merge, entry.merges) }
     }
   }
+}
+
+pub spec fn is_among(merge: Merge, listed: [Frozen<Merge>]) -> Bool {
+  any other in listed { other.value == merge }
 }
 
 pub spec fn Merge.has_only(self, words: [Text]) -> Bool {

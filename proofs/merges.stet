@@ -52,6 +52,6 @@ spec fn Stemmer.is_grouping(
     }
 }
 
-spec fn is_filed(merge: Merge, rule: Step, merges_of: Map<Step, List<Merge>>) -> Bool {
-  merges_of.get(rule) is some(listed) and listed.has(merge)
+spec fn is_filed(merge: Merge, rule: Step, merges_of: Map<Step, List<Frozen<Merge>>>) -> Bool {
+  merges_of.get(rule) is some(listed) and is_among(merge, listed)
 }

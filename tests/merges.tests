@@ -7,7 +7,7 @@ test "each rule lists the words that it brought together" {
   english = Stemmer(stemmer.english())
   report = english.merges(["connections", "connected", "connection", "running", "connected"])
   expect report.map(entry => "{entry.rule}") == ["plural: drop -s", "last suffix: drop -ion"]
-  expect report[1].merges == [
+  expect report[1].merges.map(merge => merge.value) == [
     Merge {
       form: "connect",
       stem: "connect",
