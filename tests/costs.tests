@@ -45,3 +45,13 @@ test "the merges of so many words fit one budget, however the rules bring them t
   rules = language.stemmer.rules.stages.sum(stage => stage.rules.size)
   expect tasks.isolated(limits: budget, () => language.stemmer.merges(words).size) == rules
 }
+
+test "an audit of two words that are each in 100,000 groups takes under 2 s" {
+  english = Stemmer(stemmer.english())
+  groups: List<List<Text>> = List.filled(100_000, ["new"]) + List.filled(100_000, ["news"])
+  blamed = tasks.isolated(limits: Limits { cpu: :total(2s) }, () => {
+    english.audit(groups).wrong_merges.map(wrong => wrong.groups.size)
+  })
+
+  expect blamed == [200_000]
+}
