@@ -55,3 +55,33 @@ test "an audit of two words that are each in 100,000 groups takes under 2 s" {
 
   expect blamed == [200_000]
 }
+
+type Grouping = by_root | all_in_one | each_alone | each_with_first | each_with_next
+
+fn Grouping.of(self, families: [List<Text>]) -> List<List<Text>> {
+  match self {
+    :by_root => families
+    :all_in_one => [families.flatten()]
+    :each_alone => families.flatten().map(word => [word])
+    :each_with_first => families.flat_map(family => family.map(word => [family[0], word]))
+    :each_with_next =>
+      families.flat_map(family => List.filled_by(family.size - 1, at => copy family[at..at + 2]))
+  }
+}
+
+test "an audit of so many words fits one budget, however they're grouped and repeated" {
+  (roots, stages, endings) = each((1, 1, 2), (1, 1, 64), (1, 2, 64), (32, 1, 32), (2048, 1, 2))
+  language = Language(roots, stages, endings)
+  grouping = each(Grouping.all)
+
+  // The groups are repeated until they list about 32,768 words.
+  once = grouping.of(language.families)
+  repeats = 32_768 / once.sum(group => group.size)
+  groups = once.flat_map(group => List.filled(repeats, group))
+
+  has_no_wrong_merge =
+    tasks.isolated(limits: budget, () => { language.stemmer.audit(groups).wrong_merges.is_empty() })
+
+  keeps_families = grouping is :by_root | :all_in_one or (endings == 2 and grouping != :each_alone)
+  expect has_no_wrong_merge == keeps_families
+}
