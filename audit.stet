@@ -93,16 +93,17 @@ fn Stemmer.wrong_merges(self, groups: [List<Text>]) -> List<WrongMerge> {
 }
 
 fn groups_by_word(groups: [List<Text>]) -> Map<Text, List<Size>> {
-  claim is_index(result, groups, groups.size)
+  claim is_index(result, groups, groups.size) and are_in_order(result)
 
   var groups_of = Map<Text, List<Size>>()
   for at, group in groups {
-    invariant is_index(groups_of, groups, at)
+    invariant is_index(groups_of, groups, at) and are_in_order(groups_of)
 
     spec before = groups_of
     words = Set.of(group)
     for word in words {
       invariant every _, positions in groups_of { not positions.is_empty() }
+      invariant are_in_order(groups_of)
       invariant every other: Text {
         every position: Size {
           lists_group(groups_of, other, position)
@@ -119,7 +120,7 @@ fn groups_by_word(groups: [List<Text>]) -> Map<Text, List<Size>> {
 }
 
 fn wrong_part(merge: Merge, groups_of: Map<Text, List<Size>>) -> WrongMerge? {
-  proved require have_different_forms(merge.branches)
+  proved require have_different_forms(merge.branches), are_in_order(groups_of)
   proved require every branch in merge.branches {
     every word in branch.words { groups_of.has(word) }
   }
@@ -177,6 +178,7 @@ fn wronged_words(
   memberships: [Set<List<Size>>],
 ) -> List<Text> {
   proved require at < merge.branches.size, are_memberships(memberships, merge, groups_of)
+  proved require are_in_order(groups_of)
   claim every word: Text { result.has(word) == is_wronged(word, merge, at, groups_of) }
 
   merge.branches[at].words.filter(word => meets_stranger(groups_of[word], at, memberships))
@@ -184,17 +186,39 @@ fn wronged_words(
 
 // Whether some word of another branch is in none of these groups.
 fn meets_stranger(groups: [Size], own_branch: Size, memberships: [Set<List<Size>>]) -> Bool {
+  proved require is_rising(groups)
+  proved require every branch in memberships {
+    every theirs in branch { is_rising(theirs) }
+  }
+
   claim result == any at, branch in memberships {
     at != own_branch and any theirs in branch { are_disjoint(groups, theirs) }
   }
 
   for at, branch in memberships {
-    if at != own_branch and branch.any(theirs => not theirs.any(group => groups.has(group))) {
-      return true
-    }
+    if at != own_branch and branch.any(theirs => not share_a_group(groups, theirs)) { return true }
   }
 
   false
+}
+
+// A word may be in a great many groups, so this searches the longer list by halves.
+fn share_a_group(own: [Size], theirs: [Size]) -> Bool {
+  proved require is_rising(own), is_rising(theirs)
+  claim result == not are_disjoint(own, theirs)
+
+  // Most words are in a few, and then a plain scan is over twice as fast.
+  if own.size <= 8 and theirs.size <= 8 { return theirs.any(group => own.has(group)) }
+
+  (fewer, more) = if own.size <= theirs.size { (own, theirs) } else { (theirs, own) }
+  fewer.any(group => has_group(more, group))
+}
+
+fn has_group(groups: [Size], group: Size) -> Bool {
+  proved require is_rising(groups)
+  claim result == groups.has(group)
+
+  groups.get(groups.partition_point(other => other < group)) == group
 }
 
 // Whether all of the words get one stem.

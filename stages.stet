@@ -206,7 +206,7 @@ pub spec fn Rule.applied(self, word: [u8]) -> [u8] {
   word[..max(word.size - @suffix.size, 0)] + @replacement
 }
 
-spec fn is_rising(positions: [Size]) -> Bool {
+pub spec fn is_rising(positions: [Size]) -> Bool {
   every i in 0..positions.size {
     every j in 0..i { positions[j] < positions[i] }
   }

@@ -9,7 +9,7 @@ part audit, english, merges, model, splits, wording
 part proofs/audit, proofs/merges, proofs/model, proofs/splits
 
 import ./conditions
-import ./stages { IndexedStage }
+import ./stages { IndexedStage, is_rising }
 import ./traces
 
 pub type Alphabet = conditions.Alphabet

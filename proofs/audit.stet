@@ -16,6 +16,10 @@ spec fn is_index(groups_of: Map<Text, List<Size>>, groups: [List<Text>], count: 
     }
 }
 
+spec fn are_in_order(groups_of: Map<Text, List<Size>>) -> Bool {
+  every _, positions in groups_of { is_rising(positions) }
+}
+
 spec fn are_disjoint(own: [Size], theirs: [Size]) -> Bool {
   every group in theirs { not own.has(group) }
 }
