@@ -86,7 +86,13 @@ pub fn Stemmer.stem(self, word: Str) -> Stemmed {
 }
 
 // Applies a trace's replacements to a word, in order. It needs no table.
-pub fn replay(word: Str, trace: [Step]) -> Text fails TraceMismatch { traces.replay(word, trace) }
+pub fn replay(word: Str, trace: [Step]) -> Text fails TraceMismatch {
+  claim fails == not traces.fits(word, trace)
+  claim if succeeds { result == traces.replayed(word, trace) }
+  claim if fails TraceMismatch { position } { traces.is_first_misfit(position, word, trace) }
+
+  traces.replay(word, trace)
+}
 
 pub proof fn replay_gives_the_stem(stemmer: Stemmer, word: Str) {
   claim replay(word, stemmer.stem(word).trace) == stemmer.stem(word).stem

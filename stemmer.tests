@@ -63,3 +63,10 @@ test "any table's trace replays to its stem" (rules: RuleTable, start: Text) {
     expect replay(stemmed.word, stemmed.trace) == stemmed.stem
   }
 }
+
+test "another word's trace is refused at the step that doesn't fit" {
+  trace = Stemmer(small_table()).stem("walkers").trace
+  expect replay("talkers", trace) == "talk"
+  expect replay("walker", trace) fails TraceMismatch { position: 0 }
+  expect replay("walks", trace) fails TraceMismatch { position: 1 }
+}

@@ -30,11 +30,7 @@ TraceMismatch is Shown {
 pub fn replay(word: Str, trace: [Step]) -> Text fails TraceMismatch {
   claim fails == not fits(word, trace)
   claim if succeeds { result == replayed(word, trace) }
-  claim if fails TraceMismatch { position } {
-    position < trace.size
-      and fits(word, trace[..position])
-      and not fits(word, trace[..position + 1])
-  }
+  claim if fails TraceMismatch { position } { is_first_misfit(position, word, trace) }
 
   var form: Text = word
   for position, step in trace {
@@ -60,6 +56,11 @@ pub fn replace_suffix(edit word: Text, suffix: Str, replacement: Str) {
 // Whether each step finds its suffix on what the steps before it left.
 pub spec fn fits(word: [u8], trace: [Step]) -> Bool {
   every at, step in trace { replayed(word, trace[..at]).ends_with(step.suffix) }
+}
+
+// Whether the steps before this position fit the word, and the one there doesn't.
+pub spec fn is_first_misfit(position: Size, word: [u8], trace: [Step]) -> Bool {
+  position < trace.size and fits(word, trace[..position]) and not fits(word, trace[..position + 1])
 }
 
 // What a trace that fits makes of a word.
