@@ -9,6 +9,9 @@
   and likewise for a word that's left alone. In English, "discus" would keep its -s if drop -s
   didn't fire, and "discuss" would stem to "discus" without keep -ss. Both are listed, since neither
   change joins the words alone.
+- **Should the English table drop a possessive?** It doesn't, since Porter's rules don't. "dog's"
+  gives "dog'" and "dogs'" is left alone, so a search for "dog" finds neither, unless the caller cuts
+  words at apostrophes. A first stage that drops -'s and -' would join them.
 
 ## Rules that must always hold
 1. At most one rule fires in each stage, and no rule of that stage has a longer suffix that matches.
@@ -35,6 +38,8 @@
   no other does.
 - A rule that changes nothing, such as -ss to -ss, is in the trace, but isn't listed as a rule that
   merged words or led to a stem.
+- Replaying a trace on another word checks only the suffixes, so it can leave nothing: the trace of
+  "cats" turns "s" into "".
 - A word that's repeated in a list or a group counts once.
 - A split's causes are in the order of its group's words, and then of the table. A rule that's a
   cause twice for one word, with different stems, is listed as fired or refused first.

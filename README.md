@@ -88,14 +88,17 @@ Groups 1, 2 were wrongly merged as organ:
   organ, organs -> organ
   organize -> organ (last suffix: drop -ize)
 ```
-Both reports are also plain data, whose fields are described in merges.stet, audit.stet and splits.stet. Groups, stages and rules are numbered from 0.
+Both reports are also plain data, whose fields are described in merges.stet, audit.stet and splits.stet. Groups, stages and rules are numbered from 0. A merge that's listed under several rules is shared, as a `Frozen<Merge>`, so write `merge.value` to compare it with a `Merge`.
 
 - A rule **merges** two words if it changes one of them in the stage where they come together for good.
 - A merge is **wrong** if no group has both words. A word may be in several groups.
 - A group is **split** if its words get more than one stem. Each stem is listed with the rules that led to it. The `causes` are the decisions that kept words apart: a rule that fired, refused or was in the way, or a word that was protected or too short. Reversing one, for one word or for each of two, would give them the same stem. "run" and "ran" have no such cause.
 - A rule is **in the way** (`:in_the_way`) if its suffix kept a shorter one from being tried, whether it fired, was refused or changes nothing. To reverse that is to take the rule out of the table. With the plural table above, "movie" and "movies" give `movies would stem to movie, but a rule was in the way (plural: -ies to -y)`. If the rule is already a cause for that word and stem, as one that fired or refused, it isn't listed again.
 
-On one core, English takes about 0.4 s for a million words, and an audit of a million takes about 10 s and 1 GB.
+On one core, English takes about 0.4 s for a million words, and an audit of a million takes about 10 s and 1 GB. Three things cost more:
+- **A stage with thousands of rules.** A word is tried against each rule that ends in its last byte, so with 50,000 rules a million words can take a minute.
+- **Printing all of `merges`,** if many rules make one merge, since each rule shows all of its words.
+- **Auditing thousands of words with one stem,** if they all share a group and each has others of its own. They're compared pair by pair, which takes about 8 s for 64,000.
 
 ## What's proved
 These hold for every table, alphabet and word, in any call that returns. The claims compare the code with plain definitions, which are in model.stet and at the ends of the other files.
@@ -123,6 +126,7 @@ No index is out of range and no lookup fails. A call can still run out of memory
 - **That the English table is Porter's.** The tests compare 458 words with SQLite's Porter stemmer, and check 27 traces. Another test makes over 500 small slips in the table, to each rule and each part of a condition, and one of those words has to notice each. SQLite differs on the whole words "ies", "sses" and "eed", where the table follows Porter.
 - **Which of the true causes a split lists,** beyond those above: that it has each decision whose reversal would help to join two parts, and no others, and that a rule is only "in the way" if it hid a shorter one.
 - **The rules that a part lists,** the order of the reports' entries, and that a repeated word counts once.
+- That the reports' time and memory go by the number of words, for several shapes of table and ways of grouping.
 - The default alphabet and `min_letters`, `is_clean`, and the wording of the reports.
 
 The reports are also compared with slow, plain models, on generated tables of up to six stages and eight rules in each, with every kind of condition, and letters of one to four bytes.
