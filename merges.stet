@@ -202,16 +202,16 @@ fn Stemmer.group_by_form(
   claim @is_grouping(result, family, cluster, stage)
   claim every _, members in result { @is_cluster(members, family, stage) }
 
-  prove every at in cluster {
-    traces.replayed(family[at].word, steps_before(family[at].trace, stage))
-      == @form_at(family[at].word, stage)
+  // With `group_by`, the proof is too long a search to be sure of in a user's project.
+  var by_form = Map<Text, List<Size>>()
+  for done, at in cluster {
+    invariant @is_grouping(by_form, family, cluster[..done], stage)
+
+    form = family[at].form_before(stage)
+    prove form == @form_at(family[at].word, stage)
+    by_form.get_or_insert(form, []).push(at)
   }
 
-  prove every at in cluster { traces.fits(family[at].word, family[at].trace) }
-  by_form = cluster.group_by(at => family[at].form_before(stage))
-  prove every at in cluster { by_form.has(family[at].form_before(stage)) }
-  prove every at in cluster { by_form[family[at].form_before(stage)].has(at) }
-  prove @is_grouping(by_form, family, cluster, stage)
   by_form
 }
 
