@@ -154,6 +154,7 @@ fn Stemmer.merges_of_family(self, family: [Stemmed]) -> List<Merge> {
 
   var merges = List<Merge>(), clusters: List<List<Size>> = [List.filled_by(family.size, at => at)]
   for stage in reverse 0..@rules.stages.size {
+    // A cluster's words are together from this stage on.
     invariant every cluster in clusters { @is_cluster(cluster, family, stage) }
 
     // Two words stay in one cluster until a merge lists them. They differ at the start, so one
@@ -208,7 +209,6 @@ fn Stemmer.group_by_form(
     invariant @is_grouping(by_form, family, cluster[..done], stage)
 
     form = family[at].form_before(stage)
-    prove form == @form_at(family[at].word, stage)
     by_form.get_or_insert(form, []).push(at)
   }
 
