@@ -1,4 +1,4 @@
-// Which rules an audit blames for a split. splits.tests compares the causes with a model.
+// What an audit blames for a split. splits.tests compares the causes with a model.
 import stemmer { Cause, Rule, RuleTable, Stage, Stemmer, Step }
 
 import ./small_world { World, every_word, steps_of, without }
@@ -17,8 +17,9 @@ fn plurals() -> RuleTable {
   ])
 }
 
-fn causes(rules: RuleTable, take group: List<Text>) -> List<Text> {
-  Stemmer(rules).audit([group]).splits.flat_map(split => split.causes.map(cause => "{cause}"))
+fn causes(rules: RuleTable, take group: List<Text>, protected: [Text] = []) -> List<Text> {
+  audit = Stemmer(rules, protected).audit([group])
+  audit.splits.flat_map(split => split.causes.map(cause => "{cause}"))
 }
 
 test "a rule that fired can be in the way of a shorter one" {
@@ -99,6 +100,35 @@ test "no rule is blamed if none would join the words" {
   audit = Stemmer(stemmer.english()).audit([["run", "running", "ran"]])
   expect audit.splits.map(split => split.causes.size) == [0]
   expect "{audit}".ends_with("\n  No single rule is to blame.")
+}
+
+test "a word that's both protected and too short has one cause that names the two" {
+  expect causes(stemmer.english(), ["ay", "ays"], protected: ["ay"]) == [
+    "ay would stem to ai, but it's protected and too short",
+    "ays would stem to ay, but a rule fired (final y: -y to -i)",
+  ]
+}
+
+test "a word is just too short if lowering the minimum is enough" {
+  expect causes(stemmer.english(), ["ay", "ays"]) == [
+    "ay would stem to ai, but it's too short",
+    "ays would stem to ay, but a rule fired (final y: -y to -i)",
+  ]
+}
+
+test "a word is just protected if unprotecting it is enough" {
+  rules = RuleTable { ..stemmer.english(), min_letters: each(1, 2) }
+  expect causes(rules, ["ay", "ays"], protected: ["ay"]) == [
+    "ay would stem to ai, but it's protected",
+    "ays would stem to ay, but a rule fired (final y: -y to -i)",
+  ]
+
+  expect Stemmer(rules).audit([["ay", "ays"]]).is_clean()
+}
+
+test "of two short, protected words, only the one that a rule would change is blamed" {
+  expect causes(RuleTable { ..plurals(), min_letters: 4 }, ["ad", "ads"], protected: ["ad", "ads"])
+    == ["ads would stem to ad, but it's protected and too short"]
 }
 
 fn rule_of(cause: Cause) -> Step? {
