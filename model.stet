@@ -3,8 +3,12 @@ part of stemmer
 
 // The stem that a word would get if the stemmer had this table, and the same protected words.
 pub spec fn Stemmer.stem_by(self, rules: RuleTable, word: Str) -> [u8] {
-  if @protects(word) or word.char_count() < rules.min_letters { return word }
-  rules.run(word, 0, rules.stages.size)
+  if @protects(word) { word } else { rules.unprotected_stem(word) }
+}
+
+// The stem that this table gives a word that isn't protected.
+pub spec fn RuleTable.unprotected_stem(self, word: Str) -> [u8] {
+  if word.char_count() < @min_letters { word } else { @run(word, 0, @stages.size) }
 }
 
 // What the stages in `first..end` make of a form.
@@ -39,6 +43,11 @@ pub spec fn RuleTable.without(self, stage: Int, rule: Int) -> RuleTable {
 pub spec fn RuleTable.negating(self, stage: Int, rule: Int) -> RuleTable {
   if not @has_rule(stage, rule) { return self }
   RuleTable { ..self, stages: @stages.with_item_at(stage, @stages[stage].negating(rule)) }
+}
+
+// The same table, with its minimum lowered just enough to let this word in.
+pub spec fn RuleTable.admitting(self, word: Str) -> RuleTable {
+  RuleTable { ..self, min_letters: min(@min_letters, word.char_count()) }
 }
 
 // Whether the stem is right, and the trace gives the right form and rule at every stage.

@@ -117,6 +117,7 @@ fn Stemmer.reversals(self, stemmed: Stemmed) -> List<Cause> {
 
   word = stemmed.word
   if @leaves_alone(word) {
+    proof run_ignores_minimum(@rules, word, @rules.stages.size)
     decision: Decision = if @protects(word) { :protected } else { :too_short }
     return [Cause { word, decision, stem_otherwise: @finish(word, 0) }]
   }
@@ -259,9 +260,8 @@ pub spec fn Stemmer.has_true_causes(self, split: Split, words: [Text]) -> Bool {
   }
 }
 
-// Whether the decision was made about the word, and changing the table to reverse it gives the word
-// the stem that the cause names. A protected word's is the stem that it would get if it weren't
-// left alone at all, even if it's too short as well.
+// Whether the decision was made about the word, and reversing it, with no other change to the table
+// or the protected words, gives the word the stem that the cause names.
 pub spec fn Stemmer.is_true(self, cause: Cause) -> Bool {
   opaque
 
@@ -278,10 +278,10 @@ pub spec fn Stemmer.is_true(self, cause: Cause) -> Bool {
       and stem_otherwise == @stem_by(@rules.negating(step.stage, step.rule), word)
     :in_the_way(step) => @is_tried(step, word)
       and stem_otherwise == @stem_by(@rules.without(step.stage, step.rule), word)
-    :protected => @protects(word) and stem_otherwise == @rules.run(word, 0, @rules.stages.size)
+    :protected => @protects(word) and stem_otherwise == @rules.unprotected_stem(word)
     :too_short => not @protects(word)
       and word.char_count() < @rules.min_letters
-      and stem_otherwise == @rules.run(word, 0, @rules.stages.size)
+      and stem_otherwise == @stem_by(@rules.admitting(word), word)
   }
 }
 

@@ -1,7 +1,7 @@
 // What an audit blames for a split. splits.tests compares the causes with a model.
 import stemmer { Cause, Rule, RuleTable, Stage, Stemmer, Step }
 
-import ./small_world { World, every_word, steps_of, without }
+import ./small_world { World, every_word, negating, steps_of, without }
 import ./wide_world { WideWorld }
 
 fn one_stage(take rules: List<Rule>) -> RuleTable {
@@ -161,4 +161,33 @@ fn expect_blame(small: Stemmer, words: [Text]) {
       }
     }
   }
+}
+
+test "changing just what a cause says gives its word its stem" (world: World) {
+  expect_true_causes(world.stemmer(), every_word())
+}
+
+test "a cause says all that has to change, for tables of any shape and alphabet" (seed: u64) {
+  world = WideWorld(seed)
+  expect_true_causes(world.stemmer, world.words)
+}
+
+fn expect_true_causes(small: Stemmer, words: [Text]) {
+  for cause in small.audit([words]).splits.flat_map(split => split.causes) {
+    expect acting_on(small, cause).stem(cause.word).stem == cause.stem_otherwise
+  }
+}
+
+// The stemmer that a reader of the cause would make. It goes by the wording, which no claim covers.
+fn acting_on(small: Stemmer, cause: Cause) -> Stemmer {
+  Cause { word, .. } = cause
+  said = "{cause}"
+  if rule_of(cause) is some(rule) {
+    if said.contains("in the way") { return without(small, rule, [word]) }
+    return negating(small, rule, [word])
+  }
+
+  min_letters = if said.contains("too short") { word.char_count() } else { small.rules.min_letters }
+  stays_protected = small.protects(word) and not said.contains("protected")
+  Stemmer(RuleTable { ..small.rules, min_letters }, if stays_protected { [word] } else { [] })
 }
