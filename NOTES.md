@@ -1,10 +1,6 @@
 # Notes
 
 ## Open questions
-- **What's the true cause for a word that's both protected and too short?** It has one cause,
-  "protected", whose stem is the one that the word would get if it weren't left alone at all.
-  Unprotecting it isn't enough to get that stem, so rule 9 holds of it only if the cause stands for
-  both. We keep it, since the owner asked that no existing cause change.
 - **Is a rule that fired or refused a cause if it only meets a rule that's in the way?** We say yes,
   and likewise for a word that's left alone. In English, "discus" would keep its -s if drop -s
   didn't fire, and "discuss" would stem to "discus" without keep -ss. Both are listed, since neither
@@ -25,8 +21,8 @@
    brought them together, and no others are.
 8. If taking one rule out of the table would give two words in different parts of a split the same
    stem, that split names that rule as a cause.
-9. Every cause is true: the change that it names does give that word that stem. To reverse a rule
-   that fired or refused is to negate its condition.
+9. Every cause is true, with no exception: making just the change that it names gives that word that
+   stem. To reverse a rule that fired or refused is to negate its condition.
 
 ## Other rules
 - Before -ed or -ing, the English table doesn't undouble "yy", capitals, accented letters or digits,

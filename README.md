@@ -94,6 +94,7 @@ Both reports are also plain data, whose fields are described in merges.stet, aud
 - A merge is **wrong** if no group has both words. A word may be in several groups.
 - A group is **split** if its words get more than one stem. Each stem is listed with the rules that led to it. The `causes` are the decisions that kept words apart: a rule that fired, refused or was in the way, or a word that was protected or too short. Reversing one, for one word or for each of two, would give them the same stem. "run" and "ran" have no such cause.
 - A rule is **in the way** (`:in_the_way`) if its suffix kept a shorter one from being tried, whether it fired, was refused or changes nothing. To reverse that is to take the rule out of the table. With the plural table above, "movie" and "movies" give `movies would stem to movie, but a rule was in the way (plural: -ies to -y)`. If the rule is already a cause for that word and stem, as one that fired or refused, it isn't listed again.
+- A word that's left alone is `:protected` if unprotecting it is enough, and `:too_short` if lowering `min_letters` is enough. If it takes both, that's one cause, `:protected_and_too_short`, as in `ay would stem to ai, but it's protected and too short`.
 
 On one core, English takes about 0.4 s for a million words, and an audit of a million takes about 10 s and 1 GB. Three things cost more:
 - **A stage with thousands of rules.** A word is tried against each rule that ends in its last byte, so with 50,000 rules a million words can take a minute.
@@ -112,7 +113,7 @@ These hold for every table, alphabet and word, in any call that returns. The cla
 
 **Splits**
 - An audit reports a group as split exactly when two of its words get different stems. The split has one part for each stem, with just the words that get it.
-- Every cause is true. It's about a word of that group, and names a stem that the word doesn't get now. The word does get that stem if the rule that fired or refused has its condition negated, if the rule that's in the way is taken out, or if the word isn't left alone. A word that's both protected and too short needs both of those lifted, though its cause only says "protected".
+- Every cause is true. It's about a word of that group, and names a stem that the word doesn't get now. The word does get that stem if the rule that fired or refused has its condition negated, if the rule that's in the way is taken out, if the protected word is unprotected, or if the minimum is lowered to the short word's length, with no other change. A cause that says "protected and too short" is about a word that's both, and takes both of those changes.
 - If taking one rule out of the table would join two words in different parts, the split names that rule as a cause for one of them.
 
 **Merges**

@@ -15,7 +15,15 @@ pub data Cause { word: Text, decision: Decision, stem_otherwise: Text }
 // A rule refuses a word if it has the longest matching suffix, but its condition doesn't hold.
 // A rule is in the way if its suffix keeps a shorter one from being tried, whether it fires or not,
 // and then `stem_otherwise` is the stem by a table without that rule.
-pub type Decision = fired(Step) | refused(Step) | in_the_way(Step) | protected | too_short
+// A word is `protected` if unprotecting it is enough, `too_short` if lowering the table's minimum
+// is enough, and `protected_and_too_short` if it takes both.
+pub type Decision =
+  | fired(Step)
+  | refused(Step)
+  | in_the_way(Step)
+  | protected
+  | too_short
+  | protected_and_too_short
 
 fn Stemmer.find_split(self, group: Size, words: [Text]) -> Split? {
   claim (result is none) == @keeps_together(words)
@@ -118,7 +126,14 @@ fn Stemmer.reversals(self, stemmed: Stemmed) -> List<Cause> {
   word = stemmed.word
   if @leaves_alone(word) {
     proof run_ignores_minimum(@rules, word, @rules.stages.size)
-    decision: Decision = if @protects(word) { :protected } else { :too_short }
+    decision: Decision = if not @protects(word) {
+      :too_short
+    } else if word.char_count() < @rules.min_letters {
+      :protected_and_too_short
+    } else {
+      :protected
+    }
+
     return [Cause { word, decision, stem_otherwise: @finish(word, 0) }]
   }
 
@@ -282,6 +297,9 @@ pub spec fn Stemmer.is_true(self, cause: Cause) -> Bool {
     :too_short => not @protects(word)
       and word.char_count() < @rules.min_letters
       and stem_otherwise == @stem_by(@rules.admitting(word), word)
+    :protected_and_too_short => @protects(word)
+      and word.char_count() < @rules.min_letters
+      and stem_otherwise == @rules.admitting(word).unprotected_stem(word)
   }
 }
 
@@ -320,6 +338,6 @@ spec fn Stemmer.names_obstacles(self, causes: [Cause], first: Str, second: Str) 
 spec fn Cause.blames(self, stage: Int, rule: Int) -> Bool {
   match @decision {
     :fired(step) | :refused(step) | :in_the_way(step) => step.stage == stage and step.rule == rule
-    :protected | :too_short => false
+    :protected | :too_short | :protected_and_too_short => false
   }
 }

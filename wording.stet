@@ -45,6 +45,7 @@ Cause is Shown {
       :in_the_way(rule) => "a rule was in the way ({rule})"
       :protected => "it's protected"
       :too_short => "it's too short"
+      :protected_and_too_short => "it's protected and too short"
     }
 
     "{@word} would stem to {@stem_otherwise}, but {reason}"

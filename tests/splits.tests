@@ -17,6 +17,7 @@ fn causes(split: Split) -> List<Text> {
       :in_the_way(rule) => "in the way -{rule.suffix}"
       :protected => "protected"
       :too_short => "too short"
+      :protected_and_too_short => "protected and too short"
     }
 
     "{cause.word} {decision} {cause.stem_otherwise}"
@@ -49,7 +50,8 @@ test "leaving a word alone can be a cause" {
 }
 
 test "a word that's both protected and too short has one cause for the two" {
-  expect causes(split_of(["ay", "ays"], ["ay"])) == ["ay protected ai", "ays fired -y ay"]
+  expect causes(split_of(["ay", "ays"], ["ay"]))
+    == ["ay protected and too short ai", "ays fired -y ay"]
 }
 
 expect Stemmer(stemmer.english()).audit([[], ["cat"], ["dog", "dogs"]]).splits.is_empty()
@@ -84,8 +86,8 @@ fn expect_splits(small: Stemmer, groups: [List<Text>]) {
 // The plain model of a decision going the other way: stem the word again, by a table in which one
 // rule's condition is negated, or which lacks one rule, or which leaves no word alone.
 fn reversals(small: Stemmer, word: Str) -> List<Cause> {
-  if small.protects(word) or word.char_count() < small.rules.min_letters {
-    decision: Decision = if small.protects(word) { :protected } else { :too_short }
+  is_too_short = word.char_count() < small.rules.min_letters
+  if why_left_alone(small.protects(word), is_too_short) is some(decision) {
     unguarded = Stemmer(RuleTable { ..small.rules, min_letters: 0 })
     return [Cause { word, decision, stem_otherwise: unguarded.stem(word).stem }]
   }
@@ -108,6 +110,13 @@ fn reversals(small: Stemmer, word: Str) -> List<Cause> {
   }
 
   found
+}
+
+table why_left_alone(is_protected: Bool, is_too_short: Bool) -> Decision? {
+  true  | true  => :protected_and_too_short
+  true  | false => :protected
+  false | true  => :too_short
+  false | false => none
 }
 
 test "the causes are the decisions whose opposites would join two parts" (

@@ -16,9 +16,12 @@ pub fn WideWorld.new(seed: u64) -> WideWorld {
 
   rules = draw_table(edit rng, letters)
   words = Set.of(List.filled_by(24, _ => draw_word(edit rng, letters, rules))).keys()
-  protected = List.filled_by(rng.below(4), _ => pick(edit rng, words))
+  var protected = List.filled_by(rng.below(4), _ => pick(edit rng, words))
   groups =
     List.filled_by(rng.below(9), _ => List.filled_by(rng.below(7), _ => pick(edit rng, words)))
+
+  // Without this, a word would seldom be both protected and too short.
+  protected += words.filter(word => word.char_count() < rules.min_letters and rng.below(3) == 0)
   WideWorld { stemmer: Stemmer(rules, protected), words, groups }
 }
 
@@ -84,9 +87,10 @@ test "these worlds often have wrong merges, and every kind of cause" {
         :in_the_way(_) => "in the way"
         :protected => "protected"
         :too_short => "too short"
+        :protected_and_too_short => "protected and too short"
       })
     }
   }
 
-  expect counts.size == 6 and counts.all((_, count) => count >= 10)
+  expect counts.size == 7 and counts.all((_, count) => count >= 10)
 }
