@@ -91,6 +91,9 @@ pub fn replay(word: Str, trace: [Step]) -> Text fails TraceMismatch {
   claim if succeeds { result == traces.replayed(word, trace) }
   claim if fails TraceMismatch { position } { traces.is_first_misfit(position, word, trace) }
 
+  // No trace turns a word into nothing.
+  claim if succeeds and not word.is_empty() { not result.is_empty() }
+
   traces.replay(word, trace)
 }
 

@@ -53,9 +53,11 @@ pub fn replace_suffix(edit word: Text, suffix: Str, replacement: Str) {
   word.add(replacement)
 }
 
-// Whether each step finds its suffix on what the steps before it left.
+// Whether each step finds its suffix on what the steps before it left, and leaves some letters.
 pub spec fn fits(word: [u8], trace: [Step]) -> Bool {
-  every at, step in trace { replayed(word, trace[..at]).ends_with(step.suffix) }
+  every at, step in trace {
+    replayed(word, trace[..at]).ends_with(step.suffix) and replayed(word, trace[..at + 1]).size > 0
+  }
 }
 
 // Whether the steps before this position fit the word, and the one there doesn't.
