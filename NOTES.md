@@ -14,8 +14,8 @@
    So when the longest matching suffix is refused, no shorter one fires.
 2. A rule fires only if its condition holds of the letters that remain.
 3. A protected word comes back untouched.
-4. No word is reduced to nothing.
-5. Replaying a trace on the original word gives exactly the reported stem.
+4. No word is reduced to nothing, by stemming it or by replaying any trace on it.
+5. Replaying a word's own trace on it always succeeds, and gives exactly the reported stem.
 6. A group is reported as split exactly when its words get different stems.
 7. Words that share a stem but no group are always reported as wrongly merged, with the rule that
    brought them together, and no others are.
@@ -34,8 +34,6 @@
   no other does.
 - A rule that changes nothing, such as -ss to -ss, is in the trace, but isn't listed as a rule that
   merged words or led to a stem.
-- Replaying a trace on another word checks only the suffixes, so it can leave nothing: the trace of
-  "cats" turns "s" into "".
 - A word that's repeated in a list or a group counts once.
 - A split's causes are in the order of its group's words, and then of the table. A rule that's a
   cause twice for one word, with different stems, is listed as fired or refused first.

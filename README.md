@@ -25,7 +25,7 @@ Give it one word at a time, in lower case: suffixes and protected words are matc
 | `stemmer.english()` | Returns Porter's rules for English (1980, with his later changes), as a `RuleTable` that you can edit. Words of one or two letters are left alone. |
 | `Stemmer(table, protected)` | Makes a stemmer. Protecting "news" doesn't protect other words that pass through that form. |
 | `.stem(word)` | Returns the `word`, its `stem` and its `trace`. |
-| `stemmer.replay(word, trace)` | Applies a trace, with no table. It fails with `TraceMismatch` if a step's suffix isn't there. |
+| `stemmer.replay(word, trace)` | Applies a trace, with no table. It checks no conditions. It fails with `TraceMismatch` at the first step that doesn't fit: one whose suffix isn't there, or that would leave no letters, even if a later step would add some. |
 | `.merges(words)` | Says which of the words each rule merges. |
 | `.audit(groups)` | Says which groups were split or wrongly merged, and by which rules. |
 
@@ -108,7 +108,7 @@ These hold for every table, alphabet and word, in any call that returns. The cla
 - At most one rule fires in each stage. It's the first that has the longest matching suffix, whose condition holds, and that leaves some letters. If there's such a rule, it does fire, unless the word is protected or too short. The trace lists exactly those rules.
 - Each condition means what its row above says, whatever a letter's size in bytes.
 - A protected word comes back untouched, with an empty trace.
-- A word that isn't empty never gets an empty stem.
+- A word that isn't empty never gets an empty stem, and no replay of any trace turns it into nothing.
 - Replaying a word's trace on it succeeds, and gives exactly its stem. Any other replay fails just when a step doesn't fit, and names the first such step.
 
 **Splits**

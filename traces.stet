@@ -19,7 +19,8 @@ pub fn Step.changes_word(self) -> Bool { @suffix != @replacement }
 // Sorts rules into the table's order.
 pub fn Step.position(self) -> (Size, Size) { (@stage, @rule) }
 
-// The step at this position of a trace removes a suffix that the word doesn't have by then.
+// The step at this position of a trace removes a suffix that the word doesn't have by then, or
+// would leave no letters.
 pub data TraceMismatch { position: Size }
 
 TraceMismatch is Shown {
@@ -39,6 +40,7 @@ pub fn replay(word: Str, trace: [Step]) -> Text fails TraceMismatch {
 
     if not form.ends_with(step.suffix) { fail TraceMismatch { position } }
     replace_suffix(edit form, step.suffix, step.replacement)
+    if form.is_empty() { fail TraceMismatch { position } }
   }
 
   form
