@@ -1,13 +1,7 @@
 # Notes
 
 ## Open questions
-- **Is a rule that fired or refused a cause if it only meets a rule that's in the way?** We say yes,
-  and likewise for a word that's left alone. In English, "discus" would keep its -s if drop -s
-  didn't fire, and "discuss" would stem to "discus" without keep -ss. Both are listed, since neither
-  change joins the words alone.
-- **Should the English table drop a possessive?** It doesn't, since Porter's rules don't. "dog's"
-  gives "dog'" and "dogs'" is left alone, so a search for "dog" finds neither, unless the caller cuts
-  words at apostrophes. A first stage that drops -'s and -' would join them.
+None.
 
 ## Rules that must always hold
 1. At most one rule fires in each stage, and no rule of that stage has a longer suffix that matches.

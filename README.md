@@ -18,7 +18,7 @@ fn main() {
 }
 ```
 
-Give it one word at a time, in lower case: suffixes and protected words are matched exactly, and nothing is folded or normalized. A stem is a search key, and needn't be a word ("ponies" gives "poni"). Make a `Stemmer` once and keep it, since making one indexes the rules. demo/main.stet is a longer tour.
+Give it one word at a time, in lower case: suffixes and protected words are matched exactly, and nothing is folded or normalized. A stem is a search key, and needn't be a word ("ponies" gives "poni"). The English table is Porter's, and doesn't drop possessives, so "dog's" doesn't get the stem of "dog" (it gives "dog'"). To find one by the other, take off the possessive first. Make a `Stemmer` once and keep it, since making one indexes the rules. demo/main.stet is a longer tour.
 
 | Call | What it does |
 |-|-|
@@ -92,7 +92,7 @@ Both reports are also plain data, whose fields are described in merges.stet, aud
 
 - A rule **merges** two words if it changes one of them in the stage where they come together for good.
 - A merge is **wrong** if no group has both words. A word may be in several groups.
-- A group is **split** if its words get more than one stem. Each stem is listed with the rules that led to it. The `causes` are the decisions that kept words apart: a rule that fired, refused or was in the way, or a word that was protected or too short. Reversing one, for one word or for each of two, would give them the same stem. "run" and "ran" have no such cause.
+- A group is **split** if its words get more than one stem. Each stem is listed with the rules that led to it. The `causes` are the decisions that kept words apart: a rule that fired, refused or was in the way, or a word that was protected or too short. Reversing one, for one word or for each of two, would give them the same stem. Two causes that only work together are both listed, as for "gas" and "gases" above. "run" and "ran" have no cause.
 - A rule is **in the way** (`:in_the_way`) if its suffix kept a shorter one from being tried, whether it fired, was refused or changes nothing. To reverse that is to take the rule out of the table. With the plural table above, "movie" and "movies" give `movies would stem to movie, but a rule was in the way (plural: -ies to -y)`. If the rule is already a cause for that word and stem, as one that fired or refused, it isn't listed again.
 - A word that's left alone is `:protected` if unprotecting it is enough, and `:too_short` if lowering `min_letters` is enough. If it takes both, that's one cause, `:protected_and_too_short`, as in `ay would stem to ai, but it's protected and too short`.
 

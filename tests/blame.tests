@@ -96,6 +96,13 @@ test "a rule that's in the way can share the blame with another word's refusal" 
   ]
 }
 
+test "two causes that only work together are both listed" {
+  expect causes(stemmer.english(), ["discus", "discuss"]) == [
+    "discus would stem to discus, but a rule fired (plural: drop -s)",
+    "discuss would stem to discus, but a rule was in the way (plural: keep -ss)",
+  ]
+}
+
 test "no rule is blamed if none would join the words" {
   audit = Stemmer(stemmer.english()).audit([["run", "running", "ran"]])
   expect audit.splits.map(split => split.causes.size) == [0]

@@ -52,6 +52,8 @@ test "only lower-case consonants from b to x are undoubled" {
   expect_stems("hopped=hop hoPPed=hoPP aññed=aññ a11ed=a11 abyyed=abyi")
 }
 
+test "a possessive isn't dropped" { expect_stems("dog=dog dog's=dog' dogs'=dogs'") }
+
 // Some slips change no stem, because a later stage makes up for them, and SQLite has no capitals.
 // So these were checked by hand, against the steps in Porter's paper.
 pub const traces: Str = """
