@@ -125,7 +125,6 @@ fn Stemmer.reversals(self, stemmed: Stemmed) -> List<Cause> {
 
   word = stemmed.word
   if @leaves_alone(word) {
-    proof run_ignores_minimum(@rules, word, @rules.stages.size)
     decision: Decision = if not @protects(word) {
       :too_short
     } else if word.char_count() < @rules.min_letters {

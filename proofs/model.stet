@@ -54,14 +54,6 @@ proof fn one_stage_differs(rules: RuleTable, changed: RuleTable, at: Int, word: 
   if end > 0 { one_stage_differs(rules, changed, at, word, end - 1) }
 }
 
-// The minimum only decides whether the stages run, and not what they do.
-proof fn run_ignores_minimum(rules: RuleTable, word: Str, end: Int) {
-  decreases end
-  claim rules.admitting(word).run(word, 0, end) == rules.run(word, 0, end)
-
-  if end > 0 { run_ignores_minimum(rules, word, end - 1) }
-}
-
 // Taking a rule out of the table is the same as choosing without it.
 proof fn stem_without(stemmer: Stemmer, word: Str, at: Size, rule: Size, choice: Int?) {
   spec rules = stemmer.rules
