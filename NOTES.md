@@ -4,6 +4,9 @@
 None.
 
 ## Rules that must always hold
+All of these hold with exceptions too. The exceptions act like a stage before the first one, and a
+report names one wherever it would name a rule.
+
 1. At most one rule fires in each stage, and no rule of that stage has a longer suffix that matches.
    So when the longest matching suffix is refused, no shorter one fires.
 2. A rule fires only if its condition holds of the letters that remain.
@@ -14,9 +17,13 @@ None.
 7. Words that share a stem but no group are always reported as wrongly merged, with the rule that
    brought them together, and no others are.
 8. If taking one rule out of the table would give two words in different parts of a split the same
-   stem, that split names that rule as a cause.
+   stem, that split names that rule as a cause. Taking out an exception counts as taking out a rule.
 9. Every cause is true, with no exception: making just the change that it names gives that word that
-   stem. To reverse a rule that fired or refused is to negate its condition.
+   stem. To reverse a rule that fired or refused is to negate its condition. To reverse an exception
+   is to take its pair out of the list, with any repeats.
+10. A form that isn't protected always gets exactly its base's stem.
+11. An exception changes no stem or trace but its own form's. So its step doesn't say where it is in
+    the list, which adding or removing another pair would change.
 
 ## Other rules
 - Before -ed or -ing, the English table doesn't undouble "yy", capitals, accented letters or digits,
@@ -29,5 +36,10 @@ None.
 - A rule that changes nothing, such as -ss to -ss, is in the trace, but isn't listed as a rule that
   merged words or led to a stem.
 - A word that's repeated in a list or a group counts once.
-- A split's causes are in the order of its group's words, and then of the table. A rule that's a
-  cause twice for one word, with different stems, is listed as fired or refused first.
+- A split's causes are in the order of its group's words, and then of the table, with a word's
+  exception first. A rule that's a cause twice for one word, with different stems, is listed as
+  fired or refused first.
+- Where a report has rules in the table's order, exceptions come first, in their list's order. A
+  repeated pair has the place of its first copy, but every copy counts in a refusal's position.
+- In a replay, an exception's step fits only if its form is all that the steps before it left. A
+  word's own trace has it first, but a trace that's put together by hand needn't.
