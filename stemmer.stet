@@ -12,6 +12,8 @@ import ./conditions
 import ./stages { IndexedStage, is_rising }
 import ./traces
 
+pub type StageNumber = traces.StageNumber
+
 pub type Alphabet = conditions.Alphabet
 pub type Condition = conditions.Condition
 pub type Sound = conditions.Sound

@@ -20,3 +20,26 @@ expect "{step("ies", "y")}" == "plural: -ies to -y"
 expect "{step("s", "")}" == "plural: drop -s"
 expect "{step("", "s")}" == "plural: add -s"
 expect "{step("ss", "ss")}" == "plural: keep -ss"
+
+expect "{exception_step("ran", "run")}" == "exception: ran to run"
+
+test "an exception's step can be told from a rule's, whatever the rule's stage is named" {
+  lookalike = Step { ..step("ran", "run"), stage_name: "exception" }
+  expect exception_step("ran", "run").is_exception() and not lookalike.is_exception()
+  expect "{lookalike}" == "exception: -ran to -run"
+  expect replay("veteran", [lookalike]) == "veterun"
+}
+
+test "an exception's step fits only the whole of its form" {
+  trace: List<Step> = [exception_step("ran", "run")]
+  expect replay("ran", trace) == "run"
+  expect replay(each("veteran", "rans", "an", "Ran", ""), trace) fails TraceMismatch { position: 0 }
+}
+
+test "in a trace that's made by hand, an exception goes by what the steps before it left" {
+  trace: List<Step> = [step("s", ""), exception_step("ran", "run")]
+  expect replay("rans", trace) == "run"
+  expect replay("veterans", trace) fails TraceMismatch { position: 1 }
+}
+
+expect replay("ran", [exception_step("ran", "")]) fails TraceMismatch { position: 0 }
