@@ -1,0 +1,58 @@
+// Irregular words, and the lists of them that a stemmer accepts.
+
+// The form, such as "ran", gets the stem that its base, such as "run", gets.
+pub data Exception { form: Text, base: Text }
+
+Exception is Shown {
+  fn text(self) -> Text { "{@form} to {@base}" }
+}
+
+// Why a pair is refused. If several apply, it's the first of them.
+pub type Fault =
+  | empty           // Its form or its base is empty.
+  | different_base  // An earlier pair gives its form a different base.
+  | base_is_a_form  // Its base is the form of some pair, which may be itself or a later one.
+
+// The first pair of a list that's at fault. Its position counts repeated pairs too.
+pub data BadException { pair: Exception, position: Size, reason: Fault }
+
+BadException is Shown {
+  fn text(self) -> Text {
+    why = match @reason {
+      :empty => "its form or its base is empty"
+      :different_base => "an earlier pair gives its form a different base"
+      :base_is_a_form => "its base is also a form"
+    }
+
+    "exception {@position} (\"{@pair.form}\" to \"{@pair.base}\") is refused, since {why}"
+  }
+}
+
+// The base of each form, in the order of the list.
+pub type ExceptionIndex { bases: Map<Text, Text> = Map() }
+
+pub fn ExceptionIndex.empty() -> ExceptionIndex { ExceptionIndex {} }
+
+pub fn ExceptionIndex.new(pairs: [Exception]) -> ExceptionIndex fails BadException {
+  // A pair may be at fault because of a later one, so all of the forms are gathered first.
+  var bases = Map<Text, Text>()
+  for pair in pairs {
+    if not bases.has(pair.form) { bases[pair.form] = pair.base }
+  }
+
+  for position, pair in pairs {
+    if fault_of(pair, bases) is some(reason) { fail BadException { pair, position, reason } }
+  }
+
+  ExceptionIndex { bases }
+}
+
+// `first_bases` has each form of the pair's list, with the first base that the list gives it.
+fn fault_of(pair: Exception, first_bases: Map<Text, Text>) -> Fault? {
+  if pair.form.is_empty() or pair.base.is_empty() { return :empty }
+  if first_bases.get(pair.form) != pair.base { return :different_base }
+  if first_bases.has(pair.base) { return :base_is_a_form }
+  none
+}
+
+pub fn ExceptionIndex.base_of(self, word: Str) -> Str? { try @bases.get(word) }

@@ -1,0 +1,92 @@
+// Takes "form/base" pairs, with spaces between them.
+fn pairs(list: Str) -> List<Exception> {
+  list.words().map(pair => {
+    (form, base) = pair.cut('/')
+    Exception { form, base: base else panic("a pair has no slash") }
+  })
+}
+
+fn refusal(list: [Exception]) -> BadException? {
+  _ = ExceptionIndex(list) catch bad { return bad }
+  none
+}
+
+fn expect_refused(list: Str, position: Size, reason: Fault) {
+  expect refusal(pairs(list)) == BadException { pair: pairs(list)[position], position, reason }
+}
+
+test "a form is looked up exactly" {
+  index = ExceptionIndex(pairs("ran/run went/go gone/go"))
+  expect index.base_of("ran") == "run" and index.base_of("gone") == "go"
+  expect index.base_of(each("run", "Ran", "veteran", "ra", "")) is none
+}
+
+test "a repeated pair is accepted" {
+  expect ExceptionIndex(pairs("ran/run ran/run")).base_of("ran") == "run"
+}
+
+test "a form or a base can't be empty" {
+  expect_refused("ran/", 0, :empty)
+  expect_refused("ran/run /run", 1, :empty)
+}
+
+test "a form can't have two bases" { expect_refused("axes/axe axes/axis", 1, :different_base) }
+
+test "a base can't be the form of an earlier pair, a later one or its own" {
+  expect_refused("lay/lie laid/lay", 1, :base_is_a_form)
+  expect_refused("laid/lay lay/lie", 0, :base_is_a_form)
+  expect_refused("run/run", 0, :base_is_a_form)
+}
+
+test "the first pair at fault is named, even if a later one's reason comes first" {
+  expect_refused("laid/lay lay/", 0, :base_is_a_form)
+}
+
+test "a pair with several faults gets the first reason" {
+  expect_refused("/", 0, :empty)
+  expect_refused("ran/run ran/", 1, :empty)
+  expect_refused("ran/run ran/ran", 1, :different_base)
+}
+
+test "a position counts repeated pairs" { expect_refused("ran/run ran/run is/", 2, :empty) }
+
+test "a refusal says which pair, and why" {
+  messages = ["ran/", "axes/axe axes/axis", "run/run"].filter_map(list => refusal(pairs(list)))
+  expect messages.map(bad => "{bad}") == [
+    `exception 0 ("ran" to "") is refused, since its form or its base is empty`,
+    `exception 1 ("axes" to "axis") is refused, since an earlier pair gives its form a different base`,
+    `exception 0 ("run" to "run") is refused, since its base is also a form`,
+  ]
+}
+
+// The plain model of a refusal, which compares each pair with every other.
+fn first_at_fault(list: [Exception]) -> BadException? {
+  for position, pair in list {
+    reason: Fault = if pair.form == "" or pair.base == "" {
+      :empty
+    } else if list[..position].any(other => other.form == pair.form and other.base != pair.base) {
+      :different_base
+    } else if list.any(other => other.form == pair.base) {
+      :base_is_a_form
+    } else {
+      continue
+    }
+
+    return BadException { pair, position, reason }
+  }
+
+  none
+}
+
+test "every list of three pairs, from four words and the empty one, is judged as the model says" {
+  words: List<Text> = ["", "a", "b", "c", "d"]
+  choices = words.flat_map(form => words.map(base => Exception { form, base }))
+  for first in choices {
+    for second in choices {
+      for third in choices {
+        list: List<Exception> = [first, second, third]
+        expect refusal(list) == first_at_fault(list)
+      }
+    }
+  }
+}
