@@ -1,12 +1,28 @@
 // A plain definition of a word's stem, by any table. Claims use it, and it never runs.
 part of stemmer
 
-// The stem that a word would get if the stemmer had this table, and the same protected words.
+// The stem that a word would get if the stemmer had this table, and the same exceptions and
+// protected words.
 pub spec fn Stemmer.stem_by(self, rules: RuleTable, word: Str) -> [u8] {
+  @regular_stem(rules, @start(word))
+}
+
+// Whether an exception applies to the word.
+pub spec fn Stemmer.is_swapped(self, word: Str) -> Bool {
+  @base_of(word) is not none and not @protects(word)
+}
+
+// What the exceptions make of a word.
+pub spec fn Stemmer.start(self, word: Str) -> Str {
+  if @protects(word) { word } else { @base_of(word) else word }
+}
+
+// The stem that a word would get by this table, if no exception had it as a form.
+pub spec fn Stemmer.regular_stem(self, rules: RuleTable, word: Str) -> [u8] {
   if @protects(word) { word } else { rules.unprotected_stem(word) }
 }
 
-// The stem that this table gives a word that isn't protected.
+// The stem that this table gives a word that's neither protected nor a form.
 pub spec fn RuleTable.unprotected_stem(self, word: Str) -> [u8] {
   if word.char_count() < @min_letters { word } else { @run(word, 0, @stages.size) }
 }
@@ -19,13 +35,15 @@ pub spec fn RuleTable.run(self, form: [u8], first: Int, end: Int) -> [u8] {
   @stages[end - 1].outcome(@run(form, first, end - 1), @alphabet)
 }
 
-// What's left of a word when it reaches a stage.
+// What's left of a word when it reaches a stage, which may be that of the exceptions.
 pub spec fn Stemmer.form_at(self, word: Str, stage: Int) -> [u8] {
-  if @is_left_alone(word) { word } else { @rules.run(word, 0, stage) }
+  if stage <= exception_stage { return word }
+  if @is_left_alone(word) { @start(word) } else { @rules.run(@start(word), 0, stage) }
 }
 
+// Whether no rule is tried on the word, or on its base if an exception applies.
 pub spec fn Stemmer.is_left_alone(self, word: Str) -> Bool {
-  @protects(word) or word.char_count() < @rules.min_letters
+  @protects(@start(word)) or @start(word).char_count() < @rules.min_letters
 }
 
 // Whether the table has a rule at this position.
@@ -81,4 +99,14 @@ spec fn Stemmer.is_fired(self, step: Step, form: [u8]) -> Bool {
   step.stage < @rules.stages.size
     and is_step_of(step, @rules.stages[step.stage])
     and @rules.stages[step.stage].choice(form, @rules.alphabet) == step.rule
+}
+
+// Whether the step names the exception that applies to this word.
+pub spec fn Stemmer.is_swap(self, step: Step, word: Str) -> Bool {
+  @is_swapped(word)
+    and step.stage == exception_stage
+    and step.rule == 0
+    and step.stage_name == "exception"
+    and step.suffix == word
+    and step.replacement == @start(word)
 }

@@ -9,16 +9,19 @@ part audit, english, merges, model, splits, wording
 part proofs/audit, proofs/merges, proofs/model, proofs/splits
 
 import ./conditions
+import ./exceptions { ExceptionIndex }
 import ./stages { IndexedStage, is_rising }
-import ./traces
-
-pub type StageNumber = traces.StageNumber
+import ./traces { exception_stage, exception_step }
 
 pub type Alphabet = conditions.Alphabet
 pub type Condition = conditions.Condition
 pub type Sound = conditions.Sound
 pub type Rule = stages.Rule
 pub type Stage = stages.Stage
+pub type Exception = exceptions.Exception
+pub type BadException = exceptions.BadException
+pub type Fault = exceptions.Fault
+pub type StageNumber = traces.StageNumber
 pub type Step = traces.Step
 pub type TraceMismatch = traces.TraceMismatch
 
@@ -33,23 +36,37 @@ pub type Stemmer {
   pub readonly rules: RuleTable,
   indexed: List<IndexedStage>,
   protected: Set<Text>,
+  exceptions: ExceptionIndex,
 }
   claim @indexed.size == @rules.stages.size
   claim every at, indexed in @indexed { identical(indexed.stage, @rules.stages[at]) }
 
-// A word, its stem, and the rules that fired on the way, in order.
+// A word, its stem, and the steps on the way: any exception, and then the rules that fired.
 pub data Stemmed { word: Text, stem: Text, trace: List<Step> }
 
 // Protected words are matched exactly, and come back untouched.
 pub fn Stemmer.new(take rules: RuleTable, take protected: List<Text> = []) -> Stemmer {
   claim result.rules == old rules
   claim every word: Text { result.protects(word) == (old protected).has(word) }
+  claim every word: Text { result.base_of(word) is none }
 
   indexed = rules.stages.map(stage => IndexedStage(stage))
-  Stemmer { rules, indexed, protected: Set.of(protected) }
+  Stemmer { rules, indexed, protected: Set.of(protected), exceptions: ExceptionIndex.empty() }
+}
+
+// Each form in the list gets the stem that its base gets, unless the form is protected.
+pub fn Stemmer.with_exceptions(
+  take rules: RuleTable,
+  pairs: [Exception],
+  take protected: List<Text> = [],
+) -> Stemmer fails BadException {
+  Stemmer { ..Stemmer(rules, protected), exceptions: ExceptionIndex(pairs) }
 }
 
 pub fn Stemmer.protects(self, word: Str) -> Bool { @protected.has(word) }
+
+// The base that the exceptions give a form, whether or not the form is protected.
+pub fn Stemmer.base_of(self, word: Str) -> Str? { @exceptions.base_of(word) }
 
 // Case matters, so put a word in lower case first if the rules are.
 pub fn Stemmer.stem(self, word: Str) -> Stemmed {
@@ -58,21 +75,27 @@ pub fn Stemmer.stem(self, word: Str) -> Stemmed {
   claim traces.fits(word, result.trace) and traces.replayed(word, result.trace) == result.stem
   claim if not word.is_empty() { not result.stem.is_empty() }
   claim every at in 1..result.trace.size { result.trace[at - 1].stage < result.trace[at].stage }
-  claim if @protects(word) or word.char_count() < @rules.min_letters {
-    result.stem == word and result.trace.is_empty()
+  claim if @protects(word) { result.stem == word and result.trace.is_empty() }
+  claim if @is_left_alone(word) {
+    result.stem == @start(word) and @is_opening(result.trace, word)
   } else {
     @follows_rules(word, result.trace, @rules.stages.size)
   }
 
   var stem: Text = word, trace = List<Step>()
-  if @leaves_alone(word) { return Stemmed { word, stem, trace } }
+  if @base_of(word) is some(base) and not @protects(word) {
+    stem = base
+    trace.push(exception_step(word, base))
+  }
+
+  if @leaves_alone(stem) { return Stemmed { word, stem, trace } }
 
   for at, stage in @indexed {
     invariant traces.fits(word, trace) and traces.replayed(word, trace) == stem
     invariant every step in trace { step.stage < at }
 
     // The stem so far is the one that the plain definition gives.
-    invariant stem == @rules.run(word, 0, at)
+    invariant stem == @rules.run(@start(word), 0, at)
 
     // The trace so far is the one that the stages before this one call for.
     invariant @follows_rules(word, trace, at)
@@ -114,12 +137,12 @@ fn Stemmer.step(self, stage: Size, rule: Size) -> Step {
   Step { stage, rule, stage_name: @rules.stages[stage].name, suffix, replacement }
 }
 
-// Whether a trace has one step for each of the first `count` stages that chooses a rule for what
-// the earlier steps left of the word, and has no others.
-pub spec fn Stemmer.follows_rules(self, word: [u8], trace: [Step], count: Int) -> Bool {
+// Whether a trace has the word's exception, if one applies, then one step for each of the first
+// `count` stages that chooses a rule for what the earlier steps left of the word, and no others.
+pub spec fn Stemmer.follows_rules(self, word: Str, trace: [Step], count: Int) -> Bool {
   decreases count
 
-  if not (0 < count <= @rules.stages.size) { return count == 0 and trace.is_empty() }
+  if not (0 < count <= @rules.stages.size) { return count == 0 and @is_opening(trace, word) }
   stage = @rules.stages[count - 1]
   has_fired = trace.size > 0 and trace[trace.size - 1].stage == count - 1
   earlier = if has_fired { trace[..trace.size - 1] } else { trace }
@@ -131,6 +154,11 @@ pub spec fn Stemmer.follows_rules(self, word: [u8], trace: [Step], count: Int) -
     } else {
       stage.is_choice(none, form, @rules.alphabet, without: none)
     }
+}
+
+// Whether a trace is just the word's exception, or is empty and no exception applies.
+pub spec fn Stemmer.is_opening(self, trace: [Step], word: Str) -> Bool {
+  if @is_swapped(word) { trace.size == 1 and @is_swap(trace[0], word) } else { trace.is_empty() }
 }
 
 spec fn is_step_of(step: Step, stage: Stage) -> Bool {

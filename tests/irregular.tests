@@ -1,0 +1,68 @@
+// The stems and traces of words that have exceptions.
+import stemmer { BadException, Exception, Rule, RuleTable, Stage, Stemmer, TraceMismatch, replay }
+
+// Takes "form/base" pairs, with spaces between them.
+pub fn pairs(list: Str) -> List<Exception> {
+  list.words().map(pair => {
+    (form, base) = pair.cut('/')
+    Exception { form, base: base else panic("a pair has no slash") }
+  })
+}
+
+pub fn english_with(list: Str, protected: [Text] = []) -> Stemmer {
+  Stemmer.with_exceptions(stemmer.english(), pairs(list), protected)
+}
+
+test "a form's trace is its exception, and then its base's trace" {
+  english = english_with("ran/run mice/mouse is/be")
+  expect "{english.stem("ran")}" == "ran -> run (exception: ran to run)"
+  expect "{english.stem("mice")}" == "mice -> mous (exception: mice to mouse; final e: drop -e)"
+  expect english.stem("mice").trace.map(step => step.is_exception()) == [true, false]
+  expect english.stem("mice").trace[1..] == english.stem("mouse").trace
+}
+
+test "a form is matched against the whole word, and not against what a stage leaves" {
+  english = english_with("ran/run mice/mouse is/be")
+  expect english.stem("veteran").stem == "veteran" and english.stem("Ran").stem == "Ran"
+  expect english.stem("mices").stem == "mice"
+}
+
+test "a form's trace replays on it, and not on a word that ends in it" {
+  english = english_with("ran/run mice/mouse is/be")
+  expect replay("mice", english.stem("mice").trace) == "mous"
+  expect replay("veteran", english.stem("ran").trace) fails TraceMismatch { position: 0 }
+}
+
+test "it's the base's length that counts, and not the form's" {
+  english = english_with("is/be were/as 's/has")
+  expect "{english.stem("is")}" == "is -> be (exception: is to be)"
+  expect english.stem("were").stem == "as" and english.stem("'s").stem == "ha"
+}
+
+test "a protected base is its form's stem" {
+  english = english_with("gases/gas", protected: ["gas"])
+  expect "{english.stem("gases")}" == "gases -> gas (exception: gases to gas)"
+  expect english.audit([["gas", "gases"]]).is_clean()
+}
+
+test "a protected form is untouched" {
+  expect "{english_with("is/be", protected: ["is"]).stem("is")}" == "is -> is"
+}
+
+test "exceptions need no stages" {
+  expect Stemmer.with_exceptions(RuleTable { stages: [] }, pairs("ran/run")).stem("ran").stem
+    == "run"
+}
+
+test "a form's trace doesn't depend on the other pairs" {
+  expect english_with("went/go ran/run ran/run").stem("ran") == english_with("ran/run").stem("ran")
+}
+
+test "a list with a pair at fault makes no stemmer, whatever is protected" {
+  protected: List<Text> = if each(false, true) { ["lay", "laid", "lie"] } else { [] }
+  expect english_with("lay/lie laid/lay", protected) fails BadException {
+    pair: Exception { form: "laid", base: "lay" },
+    position: 1,
+    reason: :base_is_a_form,
+  }
+}
