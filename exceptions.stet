@@ -56,3 +56,6 @@ fn fault_of(pair: Exception, first_bases: Map<Text, Text>) -> Fault? {
 }
 
 pub fn ExceptionIndex.base_of(self, word: Str) -> Str? { try @bases.get(word) }
+
+// Where a form comes among the list's forms. A repeated pair has the place of its first copy.
+pub fn ExceptionIndex.rank_of(self, form: Str) -> Int? { @bases.position(form) }

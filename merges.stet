@@ -3,6 +3,7 @@ part of stemmer
 
 // In one stage, words that still differed were brought to the same `form`, and stayed together from
 // there to their `stem`. There are at least two branches, and at most one of them has no rule.
+// The exceptions count as a stage here, and each of them as a rule.
 pub data Merge { form: Text, stem: Text, branches: List<Branch> }
 
 // Words that entered a merge as the same `form`. The rule is none if the stage didn't change them.
@@ -12,8 +13,8 @@ pub data Branch { form: Text, rule: Step?, words: List<Text> }
 // since copies would take memory by the square of their number.
 pub data RuleMerges { rule: Step, merges: List<Frozen<Merge>> }
 
-// Says which of these words each rule merges, in the table's order. It leaves out a rule that only
-// shortens words and brings none together.
+// Says which of these words each rule merges, in the table's order after any exceptions. It leaves
+// out a rule that only changes words and brings none together.
 pub fn Stemmer.merges(self, words: [Text]) -> List<RuleMerges> {
   claim every entry in result {
     every merge in entry.merges {
@@ -37,7 +38,7 @@ pub fn Stemmer.merges(self, words: [Text]) -> List<RuleMerges> {
   }
 
   merges = @find_merges(Set.of(words))
-  report = by_rule(merges)
+  report = @by_rule(merges)
   prove every merge in merges {
     any branch in merge.branches { branch.rule is not none }
   }
@@ -49,7 +50,7 @@ pub fn Stemmer.merges(self, words: [Text]) -> List<RuleMerges> {
   report
 }
 
-fn by_rule(merges: [Merge]) -> List<RuleMerges> {
+fn Stemmer.by_rule(self, merges: [Merge]) -> List<RuleMerges> {
   claim every entry in result {
     every merge in entry.merges { merges.has(merge.value) and merge.names(entry.rule) }
   }
@@ -94,7 +95,7 @@ fn by_rule(merges: [Merge]) -> List<RuleMerges> {
 
   prove every merge in merges { is_under_its_rules(merge, report) }
   spec unsorted = report
-  report.sort_by(entry => entry.rule.position())
+  report.sort_by(entry => @rank(entry.rule))
   prove every entry in unsorted { report.has(entry) }
   report
 }
@@ -153,7 +154,7 @@ fn Stemmer.merges_of_family(self, family: [Stemmed]) -> List<Merge> {
   claim lists_every_pair(result, family)
 
   var merges = List<Merge>(), clusters: List<List<Size>> = [List.filled_by(family.size, at => at)]
-  for stage in reverse 0..@rules.stages.size {
+  for stage in reverse exception_stage..@rules.stages.size {
     // A cluster's words are together from this stage on.
     invariant every cluster in clusters { @is_cluster(cluster, family, stage) }
 
@@ -186,7 +187,7 @@ fn Stemmer.merges_of_family(self, family: [Stemmed]) -> List<Merge> {
     clusters = earlier
   }
 
-  prove every member in family { @form_at(member.word, 0) == member.word }
+  prove every member in family { @form_at(member.word, exception_stage) == member.word }
 
   merges.reverse()
   merges
@@ -196,7 +197,7 @@ fn Stemmer.group_by_form(
   self,
   family: [Stemmed],
   cluster: [Size],
-  stage: Size,
+  stage: StageNumber,
 ) -> Map<Text, List<Size>> {
   proved require every member in family { @is_right(member) }
   proved require stage < @rules.stages.size, @is_cluster(cluster, family, stage + 1)
@@ -220,7 +221,7 @@ fn Stemmer.merge_of(
   self,
   family: [Stemmed],
   cluster: [Size],
-  stage: Size,
+  stage: StageNumber,
   by_form: Map<Text, List<Size>>,
 ) -> Merge {
   proved require every member in family { @is_right(member) }
@@ -309,7 +310,7 @@ pub spec fn Merge.has_only(self, words: [Text]) -> Bool {
 pub spec fn Stemmer.is_true_merge(self, merge: Merge) -> Bool {
   opaque
 
-  any stage in 0..@rules.stages.size { @is_merge_in(merge, stage) }
+  any stage in exception_stage..@rules.stages.size { @is_merge_in(merge, stage) }
 }
 
 spec fn Stemmer.is_merge_in(self, merge: Merge, stage: Int) -> Bool {
@@ -339,7 +340,8 @@ spec fn Stemmer.is_branch(self, branch: Branch, merge: Merge, stage: Int) -> Boo
     }
 }
 
-// Whether this is the rule that fires on `before` in a stage, or is none and nothing changed.
+// Whether this is the rule or exception that changes `before` in a stage, or is none and nothing
+// changed.
 spec fn Stemmer.is_change(self, rule: Step?, stage: Int, before: [u8], after: [u8]) -> Bool {
   step = rule else return before == after
   before != after and step.stage == stage and @is_fired(step, before)

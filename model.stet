@@ -72,11 +72,11 @@ pub spec fn RuleTable.admitting(self, word: Str) -> RuleTable {
 spec fn Stemmer.is_right(self, stemmed: Stemmed) -> Bool {
   traces.fits(stemmed.word, stemmed.trace)
     and stemmed.stem == @form_at(stemmed.word, @rules.stages.size)
-    and every stage in 0..=@rules.stages.size {
+    and every stage in exception_stage..=@rules.stages.size {
       traces.replayed(stemmed.word, steps_before(stemmed.trace, stage))
         == @form_at(stemmed.word, stage)
     }
-    and every stage in 0..@rules.stages.size {
+    and every stage in exception_stage..@rules.stages.size {
       @is_change(
         change_among(stemmed.trace, stage),
         stage,
@@ -94,8 +94,10 @@ spec fn change_among(trace: [Step], stage: Int) -> Step? {
   trace.first_where(step => step.stage == stage and step.suffix != step.replacement)
 }
 
-// Whether the step names the rule that its stage chooses for this form.
+// Whether the step names the rule that its stage chooses for this form, or the exception that
+// applies to it.
 spec fn Stemmer.is_fired(self, step: Step, form: [u8]) -> Bool {
+  if step.stage == exception_stage { return step.suffix == form and @is_swap(step, step.suffix) }
   step.stage < @rules.stages.size
     and is_step_of(step, @rules.stages[step.stage])
     and @rules.stages[step.stage].choice(form, @rules.alphabet) == step.rule

@@ -5,7 +5,8 @@ part of stemmer
 // "run" and "ran", and then the table needs a new rule.
 pub data Split { group: Size, parts: List<Part>, causes: List<Cause> }
 
-// The words of a group that got one stem, and the rules that changed them, in the table's order.
+// The words of a group that got one stem, and the rules that changed them, in the table's order
+// after any exceptions.
 pub data Part { stem: Text, words: List<Text>, rules: List<Step> }
 
 // Had this one decision gone the other way, the word's stem would be `stem_otherwise`. A word of
@@ -40,10 +41,10 @@ fn Stemmer.find_split(self, group: Size, words: [Text]) -> Split? {
     any member in members { member.word == word }
   }
 
-  Split { group, parts: parts_of(members), causes: @causes(members) }
+  Split { group, parts: @parts_of(members), causes: @causes(members) }
 }
 
-fn parts_of(members: [Stemmed]) -> List<Part> {
+fn Stemmer.parts_of(self, members: [Stemmed]) -> List<Part> {
   claim have_different_stems(result)
   claim every member in members {
     any part in result { part.words.has(member.word) }
@@ -55,14 +56,14 @@ fn parts_of(members: [Stemmed]) -> List<Part> {
     }
   }
 
-  members.group_by(member => member.stem).map((stem, family) => part_of(stem, family))
+  members.group_by(member => member.stem).map((stem, family) => @part_of(stem, family))
 }
 
-fn part_of(stem: Str, family: [Stemmed]) -> Part {
+fn Stemmer.part_of(self, stem: Str, family: [Stemmed]) -> Part {
   claim result.stem == stem and result.words == family.map(member => member.word)
 
   steps = family.flat_map(member => member.trace.filter(step => step.changes_word()))
-  rules = Set.of(steps).keys().sorted_by(step => step.position())
+  rules = Set.of(steps).keys().sorted_by(step => @rank(step))
   Part { stem, words: family.map(member => member.word), rules }
 }
 

@@ -130,6 +130,13 @@ fn Stemmer.leaves_alone(self, word: Str) -> Bool {
   @protects(word) or word.char_count() < @rules.min_letters
 }
 
+// Sorts steps as the reports list them: exceptions in their list's order, and then rules in the
+// table's.
+fn Stemmer.rank(self, step: Step) -> (Int, Int) {
+  if not step.is_exception() { return step.position() }
+  (step.stage, @exceptions.rank_of(step.suffix) else panic("a step's exception isn't in the list"))
+}
+
 fn Stemmer.step(self, stage: Size, rule: Size) -> Step {
   require stage < @rules.stages.size, rule < @rules.stages[stage].rules.size
 

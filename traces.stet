@@ -32,7 +32,7 @@ Step is Shown {
 // This is false for a rule such as -ss to -ss, which only keeps shorter suffixes from matching.
 pub fn Step.changes_word(self) -> Bool { @suffix != @replacement }
 
-// Sorts rules into the table's order.
+// Sorts rules into the table's order, after any exceptions.
 pub fn Step.position(self) -> (StageNumber, Size) { (@stage, @rule) }
 
 // The step at this position of a trace removes a suffix that the word doesn't have by then, is an
