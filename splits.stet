@@ -2,7 +2,7 @@
 part of stemmer
 
 // There are at least two parts. `causes` is empty if no rule came close to joining them, as with
-// "run" and "ran", and then the table needs a new rule.
+// "run" and "ran", and then it takes an exception or a new rule.
 pub data Split { group: Size, parts: List<Part>, causes: List<Cause> }
 
 // The words of a group that got one stem, and the rules that changed them, in the table's order
@@ -17,7 +17,10 @@ pub data Cause { word: Text, decision: Decision, stem_otherwise: Text }
 // A rule is in the way if its suffix keeps a shorter one from being tried, whether it fires or not,
 // and then `stem_otherwise` is the stem by a table without that rule.
 // A word is `protected` if unprotecting it is enough, `too_short` if lowering the table's minimum
-// is enough, and `protected_and_too_short` if it takes both.
+// is enough, and `protected_and_too_short` if it takes both. A protected form is just `protected`,
+// since its exception would apply at any length.
+// If an exception applied, `stem_otherwise` is the stem by a list without that pair. The decisions
+// after it were made about the base, and the last three say that the base was left alone.
 pub type Decision =
   | fired(Step)
   | refused(Step)
@@ -25,6 +28,10 @@ pub type Decision =
   | protected
   | too_short
   | protected_and_too_short
+  | exception_applied(Exception)
+  | base_protected
+  | base_too_short
+  | base_protected_and_too_short
 
 fn Stemmer.find_split(self, group: Size, words: [Text]) -> Split? {
   claim (result is none) == @keeps_together(words)
@@ -125,22 +132,40 @@ fn Stemmer.reversals(self, stemmed: Stemmed) -> List<Cause> {
   claim every at in 0..@rules.stages.size { @covers_removals(result, stemmed.word, at) }
 
   word = stemmed.word
-  if @leaves_alone(word) {
-    decision: Decision = if not @protects(word) {
-      :too_short
-    } else if word.char_count() < @rules.min_letters {
-      :protected_and_too_short
-    } else {
-      :protected
+  var found = List<Cause>(), start: Str = word
+  if @base_of(word) is some(base) {
+    if @protects(word) {
+      return [Cause { word, decision: :protected, stem_otherwise: @stem(base).stem }]
     }
 
-    return [Cause { word, decision, stem_otherwise: @finish(word, 0) }]
+    found.push(Cause {
+      word,
+      decision: :exception_applied(Exception { form: word, base }),
+      stem_otherwise: if @leaves_alone(word) { word } else { @finish(word, 0) },
+    })
+
+    start = base
   }
 
-  var found = List<Cause>()
+  is_too_short = start.char_count() < @rules.min_letters
+  if why_left_alone(start != word, @protects(start), is_too_short) is some(decision) {
+    found.push(Cause { word, decision, stem_otherwise: @finish(start, 0) })
+    return found
+  }
+
   for at in 0..@rules.stages.size { found += @reversals_in(word, at, stemmed.form_before(at)) }
 
   found
+}
+
+table why_left_alone(is_base: Bool, is_protected: Bool, is_too_short: Bool) -> Decision? {
+  _     | false | false => none
+  false | true  | false => :protected
+  false | false | true  => :too_short
+  false | true  | true  => :protected_and_too_short
+  true  | true  | false => :base_protected
+  true  | false | true  => :base_too_short
+  true  | true  | true  => :base_protected_and_too_short
 }
 
 // Lists the decisions of one stage, which the word reached as `form`.
@@ -275,12 +300,13 @@ pub spec fn Stemmer.has_true_causes(self, split: Split, words: [Text]) -> Bool {
   }
 }
 
-// Whether the decision was made about the word, and reversing it, with no other change to the table
-// or the protected words, gives the word the stem that the cause names.
+// Whether the decision was made about the word, and reversing it, with no other change to the
+// table, the exceptions or the protected words, gives the word the stem that the cause names.
 pub spec fn Stemmer.is_true(self, cause: Cause) -> Bool {
   opaque
 
   Cause { word, stem_otherwise, .. } = cause
+  start = @start(word)
   match cause.decision {
     :fired(step) => @is_tried(step, word)
       and @rules.stages[step.stage].choice(@form_at(word, step.stage), @rules.alphabet) == step.rule
@@ -293,17 +319,40 @@ pub spec fn Stemmer.is_true(self, cause: Cause) -> Bool {
       and stem_otherwise == @stem_by(@rules.negating(step.stage, step.rule), word)
     :in_the_way(step) => @is_tried(step, word)
       and stem_otherwise == @stem_by(@rules.without(step.stage, step.rule), word)
-    :protected => @protects(word) and stem_otherwise == @rules.unprotected_stem(word)
+    :protected => @protects(word)
+      and stem_otherwise
+        == if @base_of(word) is some(base) {
+          @stem_by(@rules, base)
+        } else {
+          @rules.unprotected_stem(word)
+        }
     :too_short => not @protects(word)
+      and @base_of(word) is none
       and word.char_count() < @rules.min_letters
       and stem_otherwise == @stem_by(@rules.admitting(word), word)
     :protected_and_too_short => @protects(word)
+      and @base_of(word) is none
       and word.char_count() < @rules.min_letters
       and stem_otherwise == @rules.admitting(word).unprotected_stem(word)
+    :exception_applied(pair) => @is_swapped(word)
+      and pair.form == word
+      and pair.base == start
+      and stem_otherwise == @regular_stem(@rules, word)
+    :base_protected =>
+      @is_swapped(word) and @protects(start) and stem_otherwise == @rules.unprotected_stem(start)
+    :base_too_short => @is_swapped(word)
+      and not @protects(start)
+      and start.char_count() < @rules.min_letters
+      and stem_otherwise == @stem_by(@rules.admitting(start), word)
+    :base_protected_and_too_short => @is_swapped(word)
+      and @protects(start)
+      and start.char_count() < @rules.min_letters
+      and stem_otherwise == @rules.admitting(start).unprotected_stem(start)
   }
 }
 
-// Whether the step names a rule of the table, which has the longest suffix for this word.
+// Whether the step names a rule of the table, which has the longest suffix for this word, or for
+// its base if an exception applies.
 spec fn Stemmer.is_tried(self, step: Step, word: Str) -> Bool {
   not @is_left_alone(word)
     and step.stage < @rules.stages.size
@@ -338,6 +387,7 @@ spec fn Stemmer.names_obstacles(self, causes: [Cause], first: Str, second: Str) 
 spec fn Cause.blames(self, stage: Int, rule: Int) -> Bool {
   match @decision {
     :fired(step) | :refused(step) | :in_the_way(step) => step.stage == stage and step.rule == rule
-    :protected | :too_short | :protected_and_too_short => false
+    :protected | :too_short | :protected_and_too_short | :exception_applied(_) => false
+    :base_protected | :base_too_short | :base_protected_and_too_short => false
   }
 }

@@ -46,6 +46,10 @@ Cause is Shown {
       :protected => "it's protected"
       :too_short => "it's too short"
       :protected_and_too_short => "it's protected and too short"
+      :exception_applied(pair) => "an exception applied ({pair})"
+      :base_protected => "its base is protected"
+      :base_too_short => "its base is too short"
+      :base_protected_and_too_short => "its base is protected and too short"
     }
 
     "{@word} would stem to {@stem_otherwise}, but {reason}"

@@ -141,7 +141,8 @@ test "of two short, protected words, only the one that a rule would change is bl
 fn rule_of(cause: Cause) -> Step? {
   match cause.decision {
     :fired(rule) | :refused(rule) | :in_the_way(rule) => rule
-    :protected | :too_short | :protected_and_too_short => none
+    :protected | :too_short | :protected_and_too_short | :exception_applied(_) => none
+    :base_protected | :base_too_short | :base_protected_and_too_short => none
   }
 }
 

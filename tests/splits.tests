@@ -18,6 +18,10 @@ fn causes(split: Split) -> List<Text> {
       :protected => "protected"
       :too_short => "too short"
       :protected_and_too_short => "protected and too short"
+      :exception_applied(_) => "exception applied"
+      :base_protected => "base protected"
+      :base_too_short => "base too short"
+      :base_protected_and_too_short => "base protected and too short"
     }
 
     "{cause.word} {decision} {cause.stem_otherwise}"

@@ -88,6 +88,10 @@ test "these worlds often have wrong merges, and every kind of cause" {
         :protected => "protected"
         :too_short => "too short"
         :protected_and_too_short => "protected and too short"
+        :exception_applied(_) => "exception applied"
+        :base_protected => "base protected"
+        :base_too_short => "base too short"
+        :base_protected_and_too_short => "base protected and too short"
       })
     }
   }
