@@ -59,3 +59,7 @@ pub fn ExceptionIndex.base_of(self, word: Str) -> Str? { try @bases.get(word) }
 
 // Where a form comes among the list's forms. A repeated pair has the place of its first copy.
 pub fn ExceptionIndex.rank_of(self, form: Str) -> Int? { @bases.position(form) }
+
+pub fn ExceptionIndex.pairs(self) -> List<Exception> {
+  @bases.map((form, base) => Exception { form, base })
+}

@@ -21,8 +21,9 @@ test "a form is looked up exactly" {
   expect index.base_of(each("run", "Ran", "veteran", "ra", "")) is none
 }
 
-test "a repeated pair is accepted" {
+test "a repeated pair is accepted, and counts once" {
   expect ExceptionIndex(pairs("ran/run ran/run")).base_of("ran") == "run"
+  expect ExceptionIndex(pairs("went/go ran/run went/go")).pairs() == pairs("went/go ran/run")
 }
 
 test "a form or a base can't be empty" {

@@ -36,7 +36,7 @@ pub type Stemmer {
   pub readonly rules: RuleTable,
   indexed: List<IndexedStage>,
   protected: Set<Text>,
-  exceptions: ExceptionIndex,
+  irregular: ExceptionIndex,
 }
   claim @indexed.size == @rules.stages.size
   claim every at, indexed in @indexed { identical(indexed.stage, @rules.stages[at]) }
@@ -51,7 +51,7 @@ pub fn Stemmer.new(take rules: RuleTable, take protected: List<Text> = []) -> St
   claim every word: Text { result.base_of(word) is none }
 
   indexed = rules.stages.map(stage => IndexedStage(stage))
-  Stemmer { rules, indexed, protected: Set.of(protected), exceptions: ExceptionIndex.empty() }
+  Stemmer { rules, indexed, protected: Set.of(protected), irregular: ExceptionIndex.empty() }
 }
 
 // Each form in the list gets the stem that its base gets, unless the form is protected.
@@ -60,13 +60,16 @@ pub fn Stemmer.with_exceptions(
   pairs: [Exception],
   take protected: List<Text> = [],
 ) -> Stemmer fails BadException {
-  Stemmer { ..Stemmer(rules, protected), exceptions: ExceptionIndex(pairs) }
+  Stemmer { ..Stemmer(rules, protected), irregular: ExceptionIndex(pairs) }
 }
 
 pub fn Stemmer.protects(self, word: Str) -> Bool { @protected.has(word) }
 
+// The exceptions in their list's order, with no repeats.
+pub fn Stemmer.exceptions(self) -> List<Exception> { @irregular.pairs() }
+
 // The base that the exceptions give a form, whether or not the form is protected.
-pub fn Stemmer.base_of(self, word: Str) -> Str? { @exceptions.base_of(word) }
+pub fn Stemmer.base_of(self, word: Str) -> Str? { @irregular.base_of(word) }
 
 // Case matters, so put a word in lower case first if the rules are.
 pub fn Stemmer.stem(self, word: Str) -> Stemmed {
@@ -134,7 +137,7 @@ fn Stemmer.leaves_alone(self, word: Str) -> Bool {
 // table's.
 fn Stemmer.rank(self, step: Step) -> (Int, Int) {
   if not step.is_exception() { return step.position() }
-  (step.stage, @exceptions.rank_of(step.suffix) else panic("a step's exception isn't in the list"))
+  (step.stage, @irregular.rank_of(step.suffix) else panic("a step's exception isn't in the list"))
 }
 
 fn Stemmer.step(self, stage: Size, rule: Size) -> Step {

@@ -1,7 +1,7 @@
 // What an audit blames for a split. splits.tests compares the causes with a model.
 import stemmer { Cause, Rule, RuleTable, Stage, Stemmer, Step }
 
-import ./small_world { World, every_word, negating, steps_of, without }
+import ./small_world { World, every_word, negating, protected_for, steps_of, without }
 import ./wide_world { WideWorld }
 
 fn one_stage(take rules: List<Rule>) -> RuleTable {
@@ -146,6 +146,14 @@ fn rule_of(cause: Cause) -> Step? {
   }
 }
 
+fn Cause.names(self, rule: Step) -> Bool {
+  if @decision is :exception_applied(pair) {
+    return rule.is_exception() and pair.form == rule.suffix and pair.base == rule.replacement
+  }
+
+  rule_of(self) == rule
+}
+
 test "a split names every rule whose removal would join two of its words" (world: World) {
   expect_blame(world.stemmer(), every_word())
 }
@@ -163,7 +171,7 @@ fn expect_blame(small: Stemmer, words: [Text]) {
       for at, first in joined {
         for second in joined[at + 1..] {
           for split in small.audit([[first, second]]).splits {
-            expect split.causes.filter_map(cause => rule_of(cause)).has(rule)
+            expect split.causes.any(cause => cause.names(rule))
           }
         }
       }
@@ -195,7 +203,24 @@ fn acting_on(small: Stemmer, cause: Cause) -> Stemmer {
     return negating(small, rule, [word])
   }
 
-  min_letters = if said.contains("too short") { word.char_count() } else { small.rules.min_letters }
-  stays_protected = small.protects(word) and not said.contains("protected")
-  Stemmer(RuleTable { ..small.rules, min_letters }, if stays_protected { [word] } else { [] })
+  if said.contains("an exception applied") {
+    others = small.exceptions().filter(pair => not said.ends_with("({pair.form} to {pair.base})"))
+    return Stemmer.with_exceptions(small.rules, others, protected_for(small, [word]))
+  }
+
+  subject: Text = if said.contains("its base") {
+    small.base_of(word) else panic("no base")
+  } else {
+    word
+  }
+
+  min_letters = if said.contains("too short") {
+    subject.char_count()
+  } else {
+    small.rules.min_letters
+  }
+
+  protected =
+    protected_for(small, [word]).filter(other => other != subject or not said.contains("protected"))
+  Stemmer.with_exceptions(RuleTable { ..small.rules, min_letters }, small.exceptions(), protected)
 }

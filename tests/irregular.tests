@@ -1,6 +1,9 @@
 // The stems and traces of words that have exceptions.
 import stemmer { BadException, Exception, Rule, RuleTable, Stage, Stemmer, TraceMismatch, replay }
 
+import ./small_world { World, every_word, protected_for }
+import ./wide_world { WideWorld }
+
 // Takes "form/base" pairs, with spaces between them.
 pub fn pairs(list: Str) -> List<Exception> {
   list.words().map(pair => {
@@ -64,5 +67,32 @@ test "a list with a pair at fault makes no stemmer, whatever is protected" {
     pair: Exception { form: "laid", base: "lay" },
     position: 1,
     reason: :base_is_a_form,
+  }
+}
+
+test "a form gets what its base would without exceptions, and no other word changes" (
+  world: World,
+) {
+  expect_stems(world.stemmer(), every_word())
+}
+
+test "exceptions change only their forms, for tables of any shape and alphabet" (seed: u64) {
+  world = WideWorld(seed)
+  expect_stems(world.stemmer, world.words)
+}
+
+fn expect_stems(small: Stemmer, words: [Text]) {
+  regular = Stemmer(small.rules, protected_for(small, words))
+  for word in words {
+    stemmed = small.stem(word)
+    expect replay(word, stemmed.trace) == stemmed.stem
+    if small.exceptions().first_where(pair => pair.form == word) is some(pair)
+        and not small.protects(word) {
+      expect stemmed.stem == regular.stem(pair.base).stem
+      expect "{stemmed.trace[0]}" == "exception: {word} to {pair.base}"
+      expect stemmed.trace[1..] == regular.stem(pair.base).trace
+    } else {
+      expect stemmed == regular.stem(word)
+    }
   }
 }

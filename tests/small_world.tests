@@ -1,12 +1,18 @@
 // Generated tables and words over two letters, so that suffixes match and words collide often.
-import stemmer { Condition, Rule, RuleTable, Stage, Stemmer, Step }
+import stemmer { Condition, Exception, Rule, RuleTable, Stage, Stemmer, Step }
 
 // The number's binary digits after the first, as a and b. So there's one for each short word.
 pub type Word = Int where 1 <= it < 32
 pub type Suffix = Int where 1 <= it < 8
 pub type Guard = always | has_vowel | has_measure
 pub data SmallRule { suffix: Suffix, replacement: Suffix, guard: Guard }
-pub data World { stages: [[SmallRule; 3]; 3], protected: [Word; 2], skips_short_words: Bool }
+
+pub data World {
+  stages: [[SmallRule; 3]; 3],
+  protected: [Word; 2],
+  skips_short_words: Bool,
+  exceptions: [(Word, Word); 4]?,
+}
 
 pub fn spell(number: Int) -> Text { number.to_radix(2)[1..].replace("0", "a").replace("1", "b") }
 
@@ -15,12 +21,47 @@ pub fn every_word() -> List<Text> { List.filled_by(31, at => spell(at + 1)) }
 pub fn World.stemmer(self) -> Stemmer {
   stages = @stages.map(rules => Stage { name: "small", rules: rules.map(rule => rule.spelled()) })
   min_letters = if @skips_short_words { 3 } else { 0 }
-  Stemmer(RuleTable { stages, min_letters }, @protected.map(word => spell(word)))
+  drawn = if @exceptions is some(numbers) {
+    numbers.map(((form, base)) => Exception { form: spell(form), base: spell(base) })
+  } else {
+    []
+  }
+
+  Stemmer.with_exceptions(
+    RuleTable { stages, min_letters },
+    acceptable(drawn),
+    @protected.map(word => spell(word)),
+  )
 }
 
-// Every rule of the table, in order.
+// Leaves out each pair that would get the list refused. Repeats stay.
+pub fn acceptable(drawn: [Exception]) -> List<Exception> {
+  var kept = List<Exception>()
+  for pair in drawn {
+    clashes = kept.any(other => {
+      other.form == pair.base
+        or other.base == pair.form
+        or (other.form == pair.form and other != pair)
+    })
+
+    if not clashes and pair.form != "" and pair.base != "" and pair.form != pair.base {
+      kept.push(pair)
+    }
+  }
+
+  kept
+}
+
+// Every exception, and then every rule of the table, in order.
 pub fn steps_of(small: Stemmer) -> List<Step> {
-  var steps = List<Step>()
+  var steps = small.exceptions().map(pair => Step {
+    stage: -1,
+    rule: 0,
+    stage_name: "exception",
+    suffix: pair.form,
+    replacement: pair.base,
+  })
+
   for at, stage in small.rules.stages {
     for index, rule in stage.rules {
       Rule { suffix, replacement, .. } = rule
@@ -31,11 +72,16 @@ pub fn steps_of(small: Stemmer) -> List<Step> {
   steps
 }
 
-// The same stemmer as far as these words go, with one rule taken out of its table.
+// The same stemmer as far as these words go, with one rule or exception taken out.
 pub fn without(small: Stemmer, step: Step, words: [Text]) -> Stemmer {
+  if step.is_exception() {
+    others = small.exceptions().filter(pair => pair.form != step.suffix)
+    return Stemmer.with_exceptions(small.rules, others, protected_for(small, words))
+  }
+
   var changed = copy small.rules
   _ = changed.stages[step.stage].rules.remove(step.rule)
-  Stemmer(changed, words.filter(word => small.protects(word)))
+  Stemmer.with_exceptions(changed, small.exceptions(), protected_for(small, words))
 }
 
 // The same stemmer as far as these words go, with one rule's condition negated.
@@ -43,7 +89,13 @@ pub fn negating(small: Stemmer, step: Step, words: [Text]) -> Stemmer {
   var changed = copy small.rules
   edit rule = changed.stages[step.stage].rules[step.rule]
   rule.condition = :none_of([rule.condition])
-  Stemmer(changed, words.filter(word => small.protects(word)))
+  Stemmer.with_exceptions(changed, small.exceptions(), protected_for(small, words))
+}
+
+// The protected words that could matter to these, which may be their bases.
+pub fn protected_for(small: Stemmer, words: [Text]) -> List<Text> {
+  bases = small.exceptions().map(pair => pair.base)
+  (bases + words).filter(word => small.protects(word))
 }
 
 fn SmallRule.spelled(self) -> Rule {
@@ -68,10 +120,11 @@ fn form_before(small: Stemmer, word: Str, stage: Int) -> Text {
 }
 
 // The plain model of a merge: the rules that changed either word in the last stage that they
-// entered with different forms. There are none if the words' stems differ.
+// entered with different forms. There are none if the words' stems differ. The exceptions are
+// stage -1.
 pub fn rules_that_merge(small: Stemmer, first: Str, second: Str) -> Set<Step> {
   if small.stem(first).stem != small.stem(second).stem { return Set() }
-  for stage in reverse 0..small.rules.stages.size {
+  for stage in reverse -1..small.rules.stages.size {
     if form_before(small, first, stage) != form_before(small, second, stage) {
       steps = small.stem(first).trace + small.stem(second).trace
       return Set.of(steps.filter(step => step.stage == stage and step.suffix != step.replacement))

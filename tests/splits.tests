@@ -1,4 +1,4 @@
-import stemmer { Cause, Decision, RuleTable, Split, Stemmer }
+import stemmer { Cause, Decision, Exception, RuleTable, Split, Stemmer }
 
 import ./small_world { Word, World, negating, spell, steps_of, without }
 import ./wide_world { WideWorld }
@@ -88,8 +88,35 @@ fn expect_splits(small: Stemmer, groups: [List<Text>]) {
 }
 
 // The plain model of a decision going the other way: stem the word again, by a table in which one
-// rule's condition is negated, or which lacks one rule, or which leaves no word alone.
+// rule's condition is negated, or which lacks one rule, or which leaves no word alone. A form has
+// its exception, and then its base's decisions.
 fn reversals(small: Stemmer, word: Str) -> List<Cause> {
+  pair = small.exceptions().first_where(pair => pair.form == word)
+    else return regular_reversals(small, word)
+
+  if small.protects(word) {
+    return [Cause { word, decision: :protected, stem_otherwise: small.stem(pair.base).stem }]
+  }
+
+  own = Cause {
+    word,
+    decision: :exception_applied(pair),
+    stem_otherwise: Stemmer(small.rules).stem(word).stem,
+  }
+
+  [own] + regular_reversals(small, pair.base).map(cause => {
+    decision: Decision = match cause.decision {
+      :protected => :base_protected
+      :too_short => :base_too_short
+      :protected_and_too_short => :base_protected_and_too_short
+      else => cause.decision
+    }
+
+    Cause { ..cause, word, decision }
+  })
+}
+
+fn regular_reversals(small: Stemmer, word: Str) -> List<Cause> {
   is_too_short = word.char_count() < small.rules.min_letters
   if why_left_alone(small.protects(word), is_too_short) is some(decision) {
     unguarded = Stemmer(RuleTable { ..small.rules, min_letters: 0 })
@@ -97,7 +124,7 @@ fn reversals(small: Stemmer, word: Str) -> List<Cause> {
   }
 
   var found = List<Cause>()
-  for step in steps_of(small) {
+  for step in steps_of(small).filter(step => not step.is_exception()) {
     decision: Decision = if small.stem(word).trace.has(step) {
       :fired(step)
     } else {
@@ -133,6 +160,7 @@ test "the causes are the decisions whose opposites would join two parts" (
 test "the causes are exact for tables of any shape and alphabet" (seed: u64) {
   world = WideWorld(seed)
   expect_causes(world.stemmer, world.words)
+  for group in world.groups { expect_causes(world.stemmer, Set.of(group).keys()) }
 }
 
 fn expect_causes(small: Stemmer, words: [Text]) {

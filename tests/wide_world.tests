@@ -1,7 +1,9 @@
 // Generated tables of many shapes, with every kind of condition, in alphabets whose letters take
 // one to four bytes. small_world.tests has denser tables, which are easier to read when one fails.
 import random { Rng }
-import stemmer { Alphabet, Condition, Rule, RuleTable, Sound, Stage, Stemmer }
+import stemmer { Alphabet, Condition, Exception, Rule, RuleTable, Sound, Stage, Stemmer }
+
+import ./small_world { acceptable }
 
 // The words are all different. Most end in some of the table's suffixes, so that its rules match.
 pub data WideWorld { stemmer: Stemmer, words: List<Text>, groups: List<List<Text>> }
@@ -17,12 +19,32 @@ pub fn WideWorld.new(seed: u64) -> WideWorld {
   rules = draw_table(edit rng, letters)
   words = Set.of(List.filled_by(24, _ => draw_word(edit rng, letters, rules))).keys()
   var protected = List.filled_by(rng.below(4), _ => pick(edit rng, words))
-  groups =
+  var groups =
     List.filled_by(rng.below(9), _ => List.filled_by(rng.below(7), _ => pick(edit rng, words)))
 
   // Without this, a word would seldom be both protected and too short.
   protected += words.filter(word => word.char_count() < rules.min_letters and rng.below(3) == 0)
-  WideWorld { stemmer: Stemmer(rules, protected), words, groups }
+
+  // One world in three has no exceptions.
+  pairs = if rng.below(3) == 0 { [] } else { draw_exceptions(edit rng, letters, words) }
+  protected += pairs.map(pair => pair.base).filter(_ => rng.below(3) == 0)
+
+  // Without these groups, a base that's left alone would seldom be a cause.
+  unguarded = Stemmer(RuleTable { ..rules, min_letters: 0 })
+  groups += pairs.map(pair => [pair.form, unguarded.stem(pair.base).stem])
+  WideWorld { stemmer: Stemmer.with_exceptions(rules, pairs, protected), words, groups }
+}
+
+// There are few bases, so that forms share them. Some are short, and needn't be among the words.
+fn draw_exceptions(edit rng: Rng, letters: [Text], words: [Text]) -> List<Exception> {
+  bases = List.filled_by(5, at => {
+    if at < 3 { pick(edit rng, words) } else { draw_text(edit rng, letters, 2) }
+  })
+
+  acceptable(List.filled_by(1 + rng.below(10), _ => Exception {
+    form: pick(edit rng, words),
+    base: pick(edit rng, bases),
+  }))
 }
 
 fn draw_table(edit rng: Rng, letters: [Text]) -> RuleTable {
@@ -79,7 +101,11 @@ test "these worlds often have wrong merges, and every kind of cause" {
   for seed in 0..100 {
     world = WideWorld(u64(seed))
     audit = world.stemmer.audit(world.groups)
-    for _ in audit.wrong_merges { counts.increment("wrong merge") }
+    for wrong in audit.wrong_merges {
+      is_by_exception = wrong.merge.rules().any(rule => rule.is_exception())
+      counts.increment(if is_by_exception { "wrong merge by exception" } else { "wrong merge" })
+    }
+
     for cause in audit.splits.flat_map(split => split.causes) {
       counts.increment(match cause.decision {
         :fired(_) => "fired"
@@ -96,5 +122,5 @@ test "these worlds often have wrong merges, and every kind of cause" {
     }
   }
 
-  expect counts.size == 7 and counts.all((_, count) => count >= 10)
+  expect counts.size == 12 and counts.all((_, count) => count >= 10)
 }
