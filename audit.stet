@@ -140,6 +140,7 @@ fn wrong_part(merge: Merge, groups_of: Map<Text, List<Size>>) -> WrongMerge? {
   // Words with the same groups count once here, so that a large group isn't compared pair by pair.
   memberships = merge.branches.map(branch => Set.of(branch.words.map(word => groups_of[word])))
   prove are_memberships(memberships, merge, groups_of)
+  samples = samples_of(memberships)
 
   var branches = List<Branch>(), groups = Set<Size>()
   for at, branch in merge.branches {
@@ -150,7 +151,7 @@ fn wrong_part(merge: Merge, groups_of: Map<Text, List<Size>>) -> WrongMerge? {
       }
     }
 
-    words = wronged_words(merge, at, groups_of, memberships)
+    words = wronged_words(merge, at, groups_of, memberships, samples)
     spec before = groups
     for seen, word in words {
       invariant every group: Size {
@@ -170,23 +171,50 @@ fn wrong_part(merge: Merge, groups_of: Map<Text, List<Size>>) -> WrongMerge? {
   WrongMerge { groups: groups.keys().sorted(), merge: Merge { ..merge, branches } }
 }
 
+// The positions of the branches that a word has to be compared with. Each exception makes a branch,
+// so there may be a great many. Of those with the same groups, two are enough, since at most one of
+// them is the word's own.
+fn samples_of(memberships: [Set<List<Size>>]) -> List<Size> {
+  claim are_samples(result, memberships, memberships.size)
+
+  // Most merges have a few branches, and then it's faster to keep them all.
+  if memberships.size <= 8 { return List.filled_by(memberships.size, at => at) }
+
+  var samples = List<Size>(), by_groups = Map<List<List<Size>>, List<Size>>()
+  for at, branch in memberships {
+    edit alike = by_groups.get_or_insert(branch.keys(), [])
+    if alike.size < 2 {
+      alike.push(at)
+      samples.push(at)
+    }
+  }
+
+  samples
+}
+
 // The words of one branch that share no group with some word of another.
 fn wronged_words(
   merge: Merge,
   at: Size,
   groups_of: Map<Text, List<Size>>,
   memberships: [Set<List<Size>>],
+  samples: [Size],
 ) -> List<Text> {
   proved require at < merge.branches.size, are_memberships(memberships, merge, groups_of)
-  proved require are_in_order(groups_of)
+  proved require are_in_order(groups_of), are_samples(samples, memberships, memberships.size)
   claim every word: Text { result.has(word) == is_wronged(word, merge, at, groups_of) }
 
-  merge.branches[at].words.filter(word => meets_stranger(groups_of[word], at, memberships))
+  merge.branches[at].words.filter(word => meets_stranger(groups_of[word], at, memberships, samples))
 }
 
 // Whether some word of another branch is in none of these groups.
-fn meets_stranger(groups: [Size], own_branch: Size, memberships: [Set<List<Size>>]) -> Bool {
-  proved require is_rising(groups)
+fn meets_stranger(
+  groups: [Size],
+  own_branch: Size,
+  memberships: [Set<List<Size>>],
+  samples: [Size],
+) -> Bool {
+  proved require is_rising(groups), are_samples(samples, memberships, memberships.size)
   proved require every branch in memberships {
     every theirs in branch { is_rising(theirs) }
   }
@@ -195,8 +223,10 @@ fn meets_stranger(groups: [Size], own_branch: Size, memberships: [Set<List<Size>
     at != own_branch and any theirs in branch { are_disjoint(groups, theirs) }
   }
 
-  for at, branch in memberships {
-    if at != own_branch and branch.any(theirs => not share_a_group(groups, theirs)) { return true }
+  for at in samples {
+    if at != own_branch and memberships[at].any(theirs => not share_a_group(groups, theirs)) {
+      return true
+    }
   }
 
   false

@@ -53,6 +53,19 @@ spec fn are_memberships(
   }
 }
 
+// Whether each of the first `count` branches is a sample, or has the same groups as two that are.
+spec fn are_samples(samples: [Size], memberships: [Set<List<Size>>], count: Int) -> Bool {
+  count <= memberships.size and (every at in samples { at < count }) and every at in 0..count {
+    samples.has(at) or any i in samples {
+      any j in samples {
+        i != j
+          and memberships[i].keys() == memberships[at].keys()
+          and memberships[j].keys() == memberships[at].keys()
+      }
+    }
+  }
+}
+
 // Whether the word is in this branch, and shares no group with some word of another.
 spec fn is_wronged(word: Text, merge: Merge, at: Int, groups_of: Map<Text, List<Size>>) -> Bool {
   0 <= at < merge.branches.size

@@ -1,4 +1,5 @@
-import stemmer { Audit, Stemmer, Step }
+import random
+import stemmer { Audit, Exception, RuleTable, Stemmer, Step }
 
 import ./small_world { Word, World, rules_that_merge, spell }
 import ./wide_world { WideWorld }
@@ -40,6 +41,16 @@ test "exactly the pairs with one stem and no group in common are wrongly merged"
 test "the wrong merges are exact for tables of any shape and alphabet" (seed: u64) {
   world = WideWorld(seed)
   expect_wrong_merges(world.stemmer, world.groups)
+}
+
+test "the wrong merges are exact when many forms have one base" (seed: u64) {
+  var rng = random.new(seed)
+  words: List<Text> = List.filled_by(14, at => "{at}")
+  pairs = words[1..].map(form => Exception { form, base: words[0] })
+
+  // Most words are in most groups, so that many have the same ones, and few are strangers.
+  groups = List.filled_by(1 + rng.below(3), _ => words.filter(_ => rng.below(4) > 0))
+  expect_wrong_merges(Stemmer.with_exceptions(RuleTable { stages: [] }, pairs), groups)
 }
 
 fn expect_wrong_merges(small: Stemmer, groups: [List<Text>]) {

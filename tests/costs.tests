@@ -1,5 +1,5 @@
 // What the reports cost. A test counts CPU time in steps, so the machine makes no difference.
-import stemmer { Rule, RuleTable, Stage, Stemmer }
+import stemmer { Exception, Rule, RuleTable, Stage, Stemmer }
 import tasks { Limits }
 
 // Every form of each root. A form has one of `endings` suffixes from each stage.
@@ -84,4 +84,44 @@ test "an audit of so many words fits one budget, however they're grouped and rep
 
   keeps_families = grouping is :by_root | :all_in_one or (endings == 2 and grouping != :each_alone)
   expect has_no_wrong_merge == keeps_families
+}
+
+// Each family is a base, and then its forms. There are 100,000 forms in all.
+fn Language.irregular(bases: Size) -> Language {
+  families: List<List<Text>> =
+    List.filled_by(bases, base => { List.filled_by(100_000 / bases + 1, at => "{base}.{at}") })
+
+  pairs = families.flat_map(family => family[1..].map(form => Exception { form, base: family[0] }))
+  Language { stemmer: Stemmer.with_exceptions(stemmer.english(), pairs), families }
+}
+
+test "making a stemmer with 100,000 exceptions, and stemming them all, takes under 1 s" {
+  stems = tasks.isolated(limits: Limits { cpu: :total(1s) }, () => {
+    language = Language.irregular(bases: 1000)
+    Set.of(language.families.flatten().map(word => language.stemmer.stem(word).stem)).size
+  })
+
+  expect stems == 1000
+}
+
+test "a report on a few words takes under 1 ms, even with 100,000 exceptions" {
+  english = Language.irregular(bases: 1000).stemmer
+  sizes = tasks.isolated(limits: Limits { cpu: :total(1ms) }, () => {
+    audit = english.audit([["999.100", "998.100"], ["999.99"]])
+    (audit.splits.size, audit.wrong_merges.size, english.merges(["999.100", "999.99"]).size)
+  })
+
+  expect sizes == (1, 1, 2)
+}
+
+test "an audit of 100,000 forms takes under 3 s, even if they all have one base" {
+  set_time_limit(120s)
+  language = Language.irregular(bases: each(1, 50_000))
+  grouping: Grouping = each(:by_root, :each_alone, :each_with_first)
+  groups = grouping.of(language.families)
+  is_clean = tasks.isolated(limits: Limits { cpu: :total(3s) }, () => {
+    language.stemmer.audit(groups).is_clean()
+  })
+
+  expect is_clean == (grouping == :by_root)
 }
