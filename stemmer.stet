@@ -5,7 +5,7 @@ pub module
 // Most claims are about calls that return, so a panic would get past them.
 must only panic explicitly
 
-part audit, english, merges, model, splits, wording
+part audit, english, english_exceptions, merges, model, splits, wording
 part proofs/audit, proofs/merges, proofs/model, proofs/splits
 
 import ./conditions

@@ -1,0 +1,221 @@
+// English words that Porter's rules don't bring to their base's stem.
+part of stemmer
+
+// The common irregular verbs and plurals, for `Stemmer.with_exceptions`. It's a plain list, so a
+// caller can add pairs or take them out.
+//
+// It leaves out a form that's commonly another word too, such as "left", "saw", "found", "rose",
+// "leaves" or "lives", and one that gets its base's stem from the English table anyway.
+pub fn english_exceptions() -> List<Exception> {
+  var pairs = List<Exception>()
+  for line in irregular_verbs.lines() + irregular_plurals.lines() {
+    words = line.words().list()
+    base = words.first() else continue
+    pairs += words[1..].map(form => Exception { form, base })
+  }
+
+  pairs
+}
+
+// Each line is a base, and then its forms. A few, such as "dies" and "goes", are regular, but the
+// table doesn't give them their base's stem.
+const irregular_verbs: Str = """
+  arise arose arisen
+  awake awoke awoken
+  be am is are was were been
+  beat beaten
+  become became
+  begin began begun
+  bite bitten
+  bleed bled
+  blow blew blown
+  break broken
+  breed bred
+  bring brought
+  build built
+  burn burnt
+  buy bought
+  catch caught
+  choose chose chosen
+  cling clung
+  come came
+  creep crept
+  deal dealt
+  die dies died dying
+  dig dug
+  do does did done
+  draw drew drawn
+  dream dreamt
+  drink drank
+  drive drove driven
+  dwell dwelt
+  eat ate eaten
+  fall fallen
+  fight fought
+  flee fled
+  fling flung
+  fly flies flew flown
+  forbid forbade forbidden
+  foresee foresaw foreseen
+  forget forgot forgotten
+  forgive forgave forgiven
+  freeze froze frozen
+  get got gotten
+  give gave given
+  go goes went gone
+  grow grew grown
+  hang hung
+  have has had
+  hear heard
+  hide hid hidden
+  hold held
+  keep kept
+  kneel knelt
+  know knew known
+  lay laid
+  lead led
+  leap leapt
+  learn learnt
+  lie lies lied lying lain
+  lose lost
+  make made
+  mean meant
+  meet met
+  mislead misled
+  mistake mistook mistaken
+  misunderstand misunderstood
+  overcome overcame
+  oversee oversaw overseen
+  overtake overtook overtaken
+  overthrow overthrew overthrown
+  pay paid
+  prove proven
+  rebuild rebuilt
+  repay repaid
+  rewrite rewrote rewritten
+  ride rode ridden
+  ring rang
+  rise risen
+  run ran
+  say said
+  see seen
+  seek sought
+  sell sold
+  send sent
+  sew sewn
+  shake shook shaken
+  shine shone
+  show shown
+  shrink shrank shrunk
+  sing sang sung
+  sink sank sunk
+  sit sat
+  slay slain
+  sleep slept
+  slide slid
+  sow sown
+  speak spoken
+  speed sped
+  spend spent
+  spill spilt
+  spin spun
+  spring sprang sprung
+  stand stood
+  steal stolen
+  stick stuck
+  sting stung
+  stink stank stunk
+  stride strode
+  strike struck
+  strive strove striven
+  swear swore sworn
+  sweep swept
+  swell swollen
+  swim swam swum
+  swing swung
+  take took taken
+  teach taught
+  tear tore torn
+  tell told
+  throw threw thrown
+  tie ties tied tying
+  tread trod trodden
+  undergo underwent undergone
+  understand understood
+  undertake undertook undertaken
+  undo undid undone
+  uphold upheld
+  wake woke woken
+  wear wore worn
+  weave wove woven
+  weep wept
+  win won
+  withdraw withdrew withdrawn
+  withhold withheld
+  withstand withstood
+  wring wrung
+  write wrote written
+  """
+
+const irregular_plurals: Str = """
+  alumnus alumni
+  analysis analyses
+  appendix appendices
+  bacterium bacteria
+  businessman businessmen
+  cactus cacti
+  calf calves
+  chairman chairmen
+  child children
+  corpus corpora
+  crisis crises
+  criterion criteria
+  curriculum curricula
+  elf elves
+  fireman firemen
+  fisherman fishermen
+  foot feet
+  fungus fungi
+  gentleman gentlemen
+  genus genera
+  goose geese
+  grandchild grandchildren
+  hoof hooves
+  housewife housewives
+  hypothesis hypotheses
+  index indices
+  knife knives
+  loaf loaves
+  locus loci
+  louse lice
+  man men
+  matrix matrices
+  memorandum memoranda
+  midwife midwives
+  millennium millennia
+  mouse mice
+  nucleus nuclei
+  oasis oases
+  ox oxen
+  parenthesis parentheses
+  phenomenon phenomena
+  policeman policemen
+  radius radii
+  salesman salesmen
+  scarf scarves
+  self selves
+  spectrum spectra
+  spokesman spokesmen
+  stimulus stimuli
+  stratum strata
+  syllabus syllabi
+  synopsis synopses
+  thesis theses
+  thief thieves
+  tooth teeth
+  vertex vertices
+  vortex vortices
+  wife wives
+  wolf wolves
+  woman women
+  """

@@ -1,0 +1,71 @@
+import stemmer { Exception, Stemmer, english_exceptions }
+
+fn irregular() -> Stemmer {
+  Stemmer.with_exceptions(stemmer.english(), english_exceptions())
+}
+
+test "there are at least 200 different pairs, of plain lower-case words" {
+  pairs = english_exceptions()
+  expect pairs.size >= 200 and irregular().exceptions() == pairs
+  expect pairs.all(pair => "{pair.form}{pair.base}".bytes.all(byte => byte is 'a'..='z'))
+}
+
+test "every pair changes its form's stem" {
+  regular = Stemmer(stemmer.english())
+  english = irregular()
+  idle = english_exceptions()
+    .filter(pair => english.stem(pair.form).stem == regular.stem(pair.form).stem)
+  expect idle == []
+}
+
+test "irregular verbs and plurals stay with their regular forms" {
+  audit = irregular().audit([
+    ["run", "runs", "running", "ran"],
+    ["go", "goes", "going", "went", "gone"],
+    ["write", "wrote", "written"],
+    ["buy", "buys", "bought"],
+    ["die", "dies", "died", "dying"],
+    ["child", "children"],
+    ["woman", "women"],
+    ["knife", "knives"],
+    ["index", "indexes", "indices"],
+    ["analysis", "analyses"],
+    ["be", "being", "am", "is", "are", "was", "were", "been"],
+    ["have", "has", "having", "had"],
+    ["do", "does", "doing", "did", "done"],
+    ["fly", "flies", "flying", "flew", "flown"],
+  ])
+
+  expect "{audit}" == "No group was split or wrongly merged."
+}
+
+test "the list merges no two of its bases" {
+  by_base = english_exceptions().group_by(pair => pair.base)
+  groups = by_base.map((base, pairs) => [base] + pairs.map(pair => pair.form))
+  expect "{irregular().audit(groups)}" == "No group was split or wrongly merged."
+}
+
+test "a form that's commonly another word too is left out" {
+  english = irregular()
+  for word in ["left", "saw", "found"] { expect english.stem(word).stem == word }
+  for word in "leaves lives rose ground wound bound bit lay felt fell bore shot axes bases".words() {
+    expect english.base_of(word) is none
+  }
+}
+
+// This is the example in README.md.
+test "a split is mended by adding a pair to the list" {
+  group: List<Text> = ["person", "persons", "people"]
+  expect "{irregular().audit([group])}" == """
+    Group 0 was split:
+      person, persons -> person (plural: drop -s)
+      people -> peopl (final e: drop -e)
+      No single rule is to blame.
+    """
+
+  var pairs = english_exceptions()
+  pairs.push(Exception { form: "people", base: "person" })
+  mended = Stemmer.with_exceptions(stemmer.english(), pairs)
+  expect mended.audit([group]).is_clean()
+  expect "{mended.stem("people")}" == "people -> person (exception: people to person)"
+}
