@@ -15,6 +15,7 @@ pub fn Stemmer.audit(self, groups: [List<Text>]) -> Audit {
   claim every split in result.splits { @has_true_parts(split, groups[split.group]) }
   claim every split in result.splits { @has_true_causes(split, groups[split.group]) }
   claim every split in result.splits { @names_every_obstacle(split, groups[split.group]) }
+  claim every split in result.splits { @names_every_exception(split, groups[split.group]) }
   claim every at, group in groups {
     @keeps_together(group) == not any split in result.splits { split.group == at }
   }
@@ -182,6 +183,13 @@ fn samples_of(memberships: [Set<List<Size>>]) -> List<Size> {
 
   var samples = List<Size>(), by_groups = Map<List<List<Size>>, List<Size>>()
   for at, branch in memberships {
+    invariant are_samples(samples, memberships, at)
+    invariant every groups, alike in by_groups {
+      is_rising(alike) and every i in alike {
+        samples.has(i) and i < at and memberships[i].keys() == groups
+      }
+    }
+
     edit alike = by_groups.get_or_insert(branch.keys(), [])
     if alike.size < 2 {
       alike.push(at)
@@ -229,6 +237,7 @@ fn meets_stranger(
     }
   }
 
+  proof samples_suffice(groups, own_branch, memberships, samples)
   false
 }
 

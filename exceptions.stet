@@ -30,17 +30,40 @@ BadException is Shown {
 
 // The base of each form, in the order of the list.
 pub type ExceptionIndex { bases: Map<Text, Text> = Map() }
+  // No exception leaves nothing, or leads to another.
+  claim every _, base in @bases { not base.is_empty() and not @bases.has(base) }
 
 pub fn ExceptionIndex.empty() -> ExceptionIndex { ExceptionIndex {} }
 
 pub fn ExceptionIndex.new(pairs: [Exception]) -> ExceptionIndex fails BadException {
+  claim fails == any at in 0..pairs.size { fault_at(pairs, at) is not none }
+  claim if fails BadException { pair, position, reason } {
+    is_first_at_fault(pairs, position, reason) and pair == pairs[position]
+  }
+
+  claim if succeeds {
+    every pair in pairs { result.base_of(pair.form) == pair.base }
+  }
+
+  claim if succeeds {
+    every word: Text {
+      result.base_of(word) is none or any pair in pairs { pair.form == word }
+    }
+  }
+
   // A pair may be at fault because of a later one, so all of the forms are gathered first.
   var bases = Map<Text, Text>()
-  for pair in pairs {
+  for done, pair in pairs {
+    invariant has_first_bases(bases, pairs, done)
+
     if not bases.has(pair.form) { bases[pair.form] = pair.base }
   }
 
   for position, pair in pairs {
+    invariant every at in 0..position {
+      fault_at(pairs, at) is none and bases.get(pairs[at].form) == pairs[at].base
+    }
+
     if fault_of(pair, bases) is some(reason) { fail BadException { pair, position, reason } }
   }
 
@@ -62,4 +85,37 @@ pub fn ExceptionIndex.rank_of(self, form: Str) -> Int? { @bases.position(form) }
 
 pub fn ExceptionIndex.pairs(self) -> List<Exception> {
   @bases.map((form, base) => Exception { form, base })
+}
+
+// The first reason, if there's any, that the pair at this position is at fault.
+pub spec fn fault_at(pairs: [Exception], at: Int) -> Fault? {
+  pair = pairs.get(at) else return none
+  if pair.form.size == 0 or pair.base.size == 0 { return :empty }
+  if any earlier in 0..at {
+    pairs[earlier].form == pair.form and pairs[earlier].base != pair.base
+  } {
+    return :different_base
+  }
+
+  if any other in pairs { other.form == pair.base } { return :base_is_a_form }
+  none
+}
+
+pub spec fn is_first_at_fault(pairs: [Exception], position: Int, reason: Fault) -> Bool {
+  0 <= position < pairs.size
+    and fault_at(pairs, position) == reason
+    and every earlier in 0..position { fault_at(pairs, earlier) is none }
+}
+
+// Whether the map has just the forms of the first `count` pairs, each with the first of its bases.
+spec fn has_first_bases(bases: Map<Text, Text>, pairs: [Exception], count: Int) -> Bool {
+  count <= pairs.size
+    and (every at in 0..count { bases.has(pairs[at].form) })
+    and every form, base in bases {
+      any at in 0..count {
+        pairs[at].form == form
+          and pairs[at].base == base
+          and every earlier in 0..at { pairs[earlier].form != form }
+      }
+    }
 }

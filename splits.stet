@@ -39,6 +39,7 @@ fn Stemmer.find_split(self, group: Size, words: [Text]) -> Split? {
   claim if result is some(split) { @has_true_parts(split, words) }
   claim if result is some(split) { @has_true_causes(split, words) }
   claim if result is some(split) { @names_every_obstacle(split, words) }
+  claim if result is some(split) { @names_every_exception(split, words) }
 
   members = Set.of(words).map(word => @stem(word))
   if members.all(member => member.stem == members[0].stem) { return none }
@@ -81,6 +82,10 @@ fn Stemmer.causes(self, members: [Stemmed]) -> List<Cause> {
     every second in members { @names_obstacles(result, first.word, second.word) }
   }
 
+  claim every first in members {
+    every second in members { @names_exception(result, first.word, second.word) }
+  }
+
   // For each stem that's at most one decision away, the stems of the parts that can reach it.
   var reached_from = Map<Text, Set<Text>>(), candidates = List<Cause>()
   for done, member in members {
@@ -89,6 +94,9 @@ fn Stemmer.causes(self, members: [Stemmed]) -> List<Cause> {
     }
 
     invariant every earlier in members[..done] { @is_noted(earlier, candidates, reached_from) }
+    invariant every earlier in members[..done] {
+      @is_exception_noted(earlier, candidates, reached_from)
+    }
 
     spec listed = candidates
     spec reached = reached_from
@@ -122,7 +130,18 @@ fn Stemmer.causes(self, members: [Stemmed]) -> List<Cause> {
     prove @is_noted(member, candidates, reached_from)
   }
 
-  candidates.filter(candidate => reached_from[candidate.stem_otherwise].size > 1)
+  causes = candidates.filter(candidate => reached_from[candidate.stem_otherwise].size > 1)
+  prove keeps_shared_stems(causes, candidates, reached_from)
+  prove every first in members {
+    every second in members {
+      @names_obstacles(causes, first.word, second.word)
+        and @names_exception(causes, first.word, second.word)
+    }
+  } by {
+    noted_are_named(self, first, second, causes, candidates, reached_from)
+  }
+
+  causes
 }
 
 // Lists each decision that was made about a word, with the stem that its opposite leads to.
@@ -130,6 +149,12 @@ fn Stemmer.reversals(self, stemmed: Stemmed) -> List<Cause> {
   proved require @is_right(stemmed)
   claim every cause in result { cause.word == stemmed.word and @is_true(cause) }
   claim every at in 0..@rules.stages.size { @covers_removals(result, stemmed.word, at) }
+  claim if @is_swapped(stemmed.word) {
+    any cause in result {
+      cause.decision is :exception_applied(_)
+        and cause.stem_otherwise == @regular_stem(@rules, stemmed.word)
+    }
+  }
 
   word = stemmed.word
   var found = List<Cause>(), start: Str = word
@@ -355,7 +380,7 @@ pub spec fn Stemmer.is_true(self, cause: Cause) -> Bool {
 // its base if an exception applies.
 spec fn Stemmer.is_tried(self, step: Step, word: Str) -> Bool {
   not @is_left_alone(word)
-    and step.stage < @rules.stages.size
+    and 0 <= step.stage < @rules.stages.size
     and is_step_of(step, @rules.stages[step.stage])
     and @rules.stages[step.stage].contends(step.rule, @form_at(word, step.stage), without: none)
 }
@@ -381,6 +406,23 @@ spec fn Stemmer.names_obstacles(self, causes: [Cause], first: Str, second: Str) 
         }
       }
     }
+  }
+}
+
+// Whether the split names every exception whose removal would join two words that it has in
+// different parts. Taking one out changes only its own form's stem.
+pub spec fn Stemmer.names_every_exception(self, split: Split, words: [Text]) -> Bool {
+  every form in words {
+    every other in words { @names_exception(split.causes, form, other) }
+  }
+}
+
+spec fn Stemmer.names_exception(self, causes: [Cause], form: Str, other: Str) -> Bool {
+  opaque
+
+  stem = @stem_by(@rules, other)
+  @stem_by(@rules, form) == stem or @regular_stem(@rules, form) != stem or any cause in causes {
+    cause.word == form and cause.decision is :exception_applied(_)
   }
 }
 

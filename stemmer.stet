@@ -60,6 +60,27 @@ pub fn Stemmer.with_exceptions(
   pairs: [Exception],
   take protected: List<Text> = [],
 ) -> Stemmer fails BadException {
+  claim fails == any at in 0..pairs.size { exceptions.fault_at(pairs, at) is not none }
+  claim if fails BadException { pair, position, reason } {
+    exceptions.is_first_at_fault(pairs, position, reason) and pair == pairs[position]
+  }
+
+  claim if succeeds {
+    result.rules == old rules
+      and every word: Text { result.protects(word) == (old protected).has(word) }
+  }
+
+  // The stemmer has each of the pairs, and no others.
+  claim if succeeds {
+    every pair in pairs { result.base_of(pair.form) == pair.base }
+  }
+
+  claim if succeeds {
+    every word: Text {
+      result.base_of(word) is none or any pair in pairs { pair.form == word }
+    }
+  }
+
   Stemmer { ..Stemmer(rules, protected), irregular: ExceptionIndex(pairs) }
 }
 
@@ -127,6 +148,45 @@ pub fn replay(word: Str, trace: [Step]) -> Text fails TraceMismatch {
 
 pub proof fn replay_gives_the_stem(stemmer: Stemmer, word: Str) {
   claim replay(word, stemmer.stem(word).trace) == stemmer.stem(word).stem
+}
+
+// A form that isn't protected gets its base's stem, by one step and then its base's trace.
+pub proof fn form_follows_its_base(stemmer: Stemmer, form: Str, base: Str) {
+  require stemmer.base_of(form) == base, not stemmer.protects(form)
+  claim stemmer.stem(form).stem == stemmer.stem(base).stem
+  claim stemmer.stem(form).trace == [exception_step(form, base)] + stemmer.stem(base).trace
+
+  if not stemmer.is_left_alone(form) {
+    same_start_same_steps(
+      stemmer,
+      stemmer,
+      form,
+      base,
+      stemmer.stem(form).trace,
+      stemmer.stem(base).trace,
+      stemmer.rules.stages.size,
+    )
+  }
+}
+
+// If two stemmers differ only in the exceptions for other words, a word gets the same stem and
+// trace from both.
+pub proof fn other_exceptions_change_nothing(first: Stemmer, second: Stemmer, word: Str) {
+  require identical(first.rules, second.rules), first.base_of(word) == second.base_of(word)
+  require every other: Text { first.protects(other) == second.protects(other) }
+  claim first.stem(word) == second.stem(word)
+
+  if not first.is_left_alone(word) {
+    same_start_same_steps(
+      first,
+      second,
+      word,
+      word,
+      first.stem(word).trace,
+      second.stem(word).trace,
+      first.rules.stages.size,
+    )
+  }
 }
 
 fn Stemmer.leaves_alone(self, word: Str) -> Bool {

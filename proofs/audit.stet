@@ -137,6 +137,29 @@ spec fn each_meets_a_stranger(branches: [Branch], groups_of: Map<Text, List<Size
   }
 }
 
+// A word that meets no stranger in the samples meets none in any branch.
+proof fn samples_suffice(
+  groups: [Size],
+  own_branch: Size,
+  memberships: [Set<List<Size>>],
+  samples: [Size],
+) {
+  require are_samples(samples, memberships, memberships.size)
+  require every at in samples {
+    at == own_branch or every theirs in memberships[at] { not are_disjoint(groups, theirs) }
+  }
+
+  claim every at, branch in memberships {
+    at == own_branch or every theirs in branch { not are_disjoint(groups, theirs) }
+  }
+
+  prove every at in 0..memberships.size {
+    at == own_branch or any sample in samples {
+      sample != own_branch and memberships[sample].keys() == memberships[at].keys()
+    }
+  }
+}
+
 // If one word is wronged by another, then so is that one, and both are kept.
 proof fn wronged_keep_their_pairs(
   branches: [Branch],

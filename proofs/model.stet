@@ -6,17 +6,25 @@ proof fn trace_gives_forms(stemmer: Stemmer, word: Str, trace: [Step], count: In
   require stemmer.follows_rules(word, trace, count)
   decreases count
   claim every step in trace { step.stage < count }
-  claim traces.replayed(word, trace) == stemmer.rules.run(word, 0, count)
+  claim steps_before(trace, exception_stage).is_empty()
+  claim stemmer.is_change(
+    change_among(trace, exception_stage),
+    exception_stage,
+    word,
+    stemmer.start(word),
+  )
+  claim traces.replayed(word, trace) == stemmer.rules.run(stemmer.start(word), 0, count)
   claim every stage in 0..=count {
-    traces.replayed(word, steps_before(trace, stage)) == stemmer.rules.run(word, 0, stage)
+    traces.replayed(word, steps_before(trace, stage))
+      == stemmer.rules.run(stemmer.start(word), 0, stage)
   }
 
   claim every stage in 0..count {
     stemmer.is_change(
       change_among(trace, stage),
       stage,
-      stemmer.rules.run(word, 0, stage),
-      stemmer.rules.run(word, 0, stage + 1),
+      stemmer.rules.run(stemmer.start(word), 0, stage),
+      stemmer.rules.run(stemmer.start(word), 0, stage + 1),
     )
   }
 
@@ -32,6 +40,45 @@ proof fn trace_gives_forms(stemmer: Stemmer, word: Str, trace: [Step], count: In
       } else {
         none
       }
+  }
+}
+
+// The rules that fire on a word depend only on the table, and on what the exceptions made of it.
+proof fn same_start_same_steps(
+  first: Stemmer,
+  second: Stemmer,
+  word: Str,
+  other: Str,
+  trace: [Step],
+  other_trace: [Step],
+  count: Int,
+) {
+  spec skipped = if first.is_swapped(word) { 1 } else { 0 }
+  spec other_skipped = if second.is_swapped(other) { 1 } else { 0 }
+
+  require identical(first.rules, second.rules), first.start(word) == second.start(other)
+  require first.follows_rules(word, trace, count), second.follows_rules(other, other_trace, count)
+  decreases count
+
+  claim skipped <= trace.size and first.is_opening(trace[..skipped], word)
+  claim other_skipped <= other_trace.size and second.is_opening(other_trace[..other_skipped], other)
+  claim trace[skipped..] == other_trace[other_skipped..]
+
+  if count > 0 {
+    earlier = steps_before_last(trace, count)
+    other_earlier = steps_before_last(other_trace, count)
+    same_start_same_steps(first, second, word, other, earlier, other_earlier, count - 1)
+    trace_gives_forms(first, word, earlier, count - 1)
+    trace_gives_forms(second, other, other_earlier, count - 1)
+  }
+}
+
+// A trace of `count` stages, without any step of the last one.
+spec fn steps_before_last(trace: [Step], count: Int) -> [Step] {
+  if trace.size > 0 and trace[trace.size - 1].stage == count - 1 {
+    trace[..trace.size - 1]
+  } else {
+    trace
   }
 }
 
@@ -66,7 +113,7 @@ proof fn stem_without(stemmer: Stemmer, word: Str, at: Size, rule: Size, choice:
     == rules.run(rules.stages[at].after(choice, form), at + 1, rules.stages.size)
 
   outcome_without(rules.stages[at], rule, choice, form, rules.alphabet)
-  one_stage_differs(rules, rules.without(at, rule), at, word, rules.stages.size)
+  one_stage_differs(rules, rules.without(at, rule), at, stemmer.start(word), rules.stages.size)
 }
 
 proof fn outcome_without(stage: Stage, at: Size, choice: Int?, word: [u8], alphabet: Alphabet) {
@@ -93,7 +140,7 @@ proof fn stem_negating(stemmer: Stemmer, word: Str, at: Size, rule: Size, choice
     == rules.run(rules.stages[at].after(choice, form), at + 1, rules.stages.size)
 
   outcome_negating(rules.stages[at], rule, choice, form, rules.alphabet)
-  one_stage_differs(rules, rules.negating(at, rule), at, word, rules.stages.size)
+  one_stage_differs(rules, rules.negating(at, rule), at, stemmer.start(word), rules.stages.size)
 }
 
 proof fn outcome_negating(stage: Stage, at: Size, choice: Int?, word: [u8], alphabet: Alphabet) {

@@ -44,6 +44,62 @@ spec fn Stemmer.is_noted(
   }
 }
 
+// The same, for the stem that the member would get without its exception.
+spec fn Stemmer.is_exception_noted(
+  self,
+  member: Stemmed,
+  candidates: [Cause],
+  reached_from: Map<Text, Set<Text>>,
+) -> Bool {
+  stem = @regular_stem(@rules, member.word)
+  stem == member.stem or any cause in candidates {
+    cause.word == member.word
+      and cause.decision is :exception_applied(_)
+      and cause.stem_otherwise == stem
+      and reaches(reached_from, member.stem, cause.stem_otherwise)
+  }
+}
+
+// Whether the causes have each candidate whose stem is within reach of two parts.
+spec fn keeps_shared_stems(
+  causes: [Cause],
+  candidates: [Cause],
+  reached_from: Map<Text, Set<Text>>,
+) -> Bool {
+  every cause in candidates {
+    if reached_from.get(cause.stem_otherwise) is some(origins) and origins.size > 1 {
+      causes.has(cause)
+    }
+  }
+}
+
+// If taking something out would join two members, both of their parts can reach the new stem.
+proof fn noted_are_named(
+  stemmer: Stemmer,
+  first: Stemmed,
+  second: Stemmed,
+  causes: [Cause],
+  candidates: [Cause],
+  reached_from: Map<Text, Set<Text>>,
+) {
+  require first.stem == stemmer.stem_by(stemmer.rules, first.word)
+  require second.stem == stemmer.stem_by(stemmer.rules, second.word)
+  require stemmer.is_noted(first, candidates, reached_from),
+    stemmer.is_noted(second, candidates, reached_from)
+  require stemmer.is_exception_noted(first, candidates, reached_from)
+  require keeps_shared_stems(causes, candidates, reached_from)
+  claim stemmer.names_obstacles(causes, first.word, second.word)
+  claim stemmer.names_exception(causes, first.word, second.word)
+
+  prove every cause in candidates {
+    if first.stem != second.stem
+        and reaches(reached_from, first.stem, cause.stem_otherwise)
+        and reaches(reached_from, second.stem, cause.stem_otherwise) {
+      causes.has(cause)
+    }
+  }
+}
+
 // Unless it hides a shorter suffix, taking out a rule that fired is like negating it, and taking
 // out any other changes nothing.
 proof fn removal_is_like_negation(
