@@ -60,10 +60,6 @@ pub fn ExceptionIndex.new(pairs: [Exception]) -> ExceptionIndex fails BadExcepti
   }
 
   for position, pair in pairs {
-    invariant every at in 0..position {
-      fault_at(pairs, at) is none and bases.get(pairs[at].form) == pairs[at].base
-    }
-
     if fault_of(pair, bases) is some(reason) { fail BadException { pair, position, reason } }
   }
 

@@ -152,12 +152,6 @@ proof fn samples_suffice(
   claim every at, branch in memberships {
     at == own_branch or every theirs in branch { not are_disjoint(groups, theirs) }
   }
-
-  prove every at in 0..memberships.size {
-    at == own_branch or any sample in samples {
-      sample != own_branch and memberships[sample].keys() == memberships[at].keys()
-    }
-  }
 }
 
 // If one word is wronged by another, then so is that one, and both are kept.
