@@ -55,9 +55,9 @@ test "a form that's commonly another word too is left out" {
 
 // This is the example in README.md.
 test "a split is mended by adding a pair to the list" {
-  group: List<Text> = ["person", "persons", "people"]
-  expect "{irregular().audit([group])}" == """
-    Group 0 was split:
+  groups: List<List<Text>> = [["run", "ran"], ["person", "persons", "people"]]
+  expect "{irregular().audit(groups)}" == """
+    Group 1 was split:
       person, persons -> person (plural: drop -s)
       people -> peopl (final e: drop -e)
       No single rule is to blame.
@@ -66,6 +66,6 @@ test "a split is mended by adding a pair to the list" {
   var pairs = english_exceptions()
   pairs.push(Exception { form: "people", base: "person" })
   mended = Stemmer.with_exceptions(stemmer.english(), pairs)
-  expect mended.audit([group]).is_clean()
+  expect mended.audit(groups).is_clean()
   expect "{mended.stem("people")}" == "people -> person (exception: people to person)"
 }
