@@ -1,11 +1,15 @@
 # Notes
 
 ## Open questions
-None.
+- Should a protected word with capitals, such as "AIDS", be lowered when case is ignored? The ticket
+  gives every word the stem of its lower-case spelling, but SPEC.md and rule 3 say that a protected
+  word comes back untouched. Rule 3 is kept, so "AIDS" gives "AIDS", while "Aids" and "aids" give
+  "aid". Protecting "aids" instead gives all three the stem "aids".
 
 ## Rules that must always hold
 All of these hold with exceptions too. The exceptions act like a stage before the first one, and a
-report names one wherever it would name a rule.
+report names one wherever it would name a rule. They also hold when case is ignored. Lowering then
+acts like a stage before the exceptions, and a word that's lowered to a form counts as that form.
 
 1. At most one rule fires in each stage, and no rule of that stage has a longer suffix that matches.
    So when the longest matching suffix is refused, no shorter one fires.
@@ -24,12 +28,21 @@ report names one wherever it would name a rule.
 10. A form that isn't protected always gets exactly its base's stem.
 11. An exception changes no stem or trace but its own form's. So its step doesn't say where it is in
     the list, which adding or removing another pair would change.
+12. When case is ignored, a word that isn't itself protected gets the stem of its lower-case
+    spelling. If that differs from the word, its trace is one step for lowering, and then that
+    spelling's trace.
+13. A word that's already in lower case gets the same stem and trace whether or not case is ignored.
+14. Lowering is never a cause of a split. A lowered word has its lower-case spelling's causes, so
+    "it's protected" and "it's too short" are said of that spelling.
+15. Unless the caller asks to ignore case, nothing is lowered or refused for its case, and the option
+    costs no time.
 
 ## Other rules
 - Before -ed or -ing, the English table doesn't undouble "yy", capitals, accented letters or digits,
   as Porter's own code can.
 - The English table counts capital vowels as vowels, so "Agreed" gives "Agre". Its suffixes are in
-  lower case, so "CONNECTIONS" is left alone. Accented letters, digits and apostrophes are consonants.
+  lower case, so "CONNECTIONS" is left alone unless case is ignored. Accented letters, digits and
+  apostrophes are consonants.
 - The empty word is its own stem. Only a table with `min_letters: 0` can add to it.
 - A suffix may be the whole word, as in "went" to "go". It may also be empty, and then matches when
   no other does.
@@ -41,5 +54,10 @@ report names one wherever it would name a rule.
   fired or refused first.
 - Where a report has rules in the table's order, exceptions come first, in their list's order. A
   repeated pair has the place of its first copy, but every copy counts in a refusal's position.
-- In a replay, an exception's step fits only if its form is all that the steps before it left. A
-  word's own trace has it first, but a trace that's put together by hand needn't.
+- In a replay, an exception's step fits only if its form is all that the steps before it left. So
+  does a lowering step, with its word. A word's own trace has those before any rule, but a trace
+  that's put together by hand needn't.
+- When case is ignored, a protected word with capitals is just "protected" as a cause, however short
+  it is, with the stem that its lower-case spelling gets.
+- A pair's first three faults go by its exact spelling even when case is ignored, so ran/run, Ran/go
+  is refused for its capital, and not for a different base.
