@@ -1,13 +1,15 @@
 // The record of how a word became its stem, and how to replay it.
 
-// The exceptions act like a stage before a table's first.
+// The exceptions act like a stage before a table's first, and lowering like one before that.
 pub const exception_stage = -1
+pub const lowering_stage = -2
 
-pub type StageNumber = Int where exception_stage <= it <= Size.largest()
+pub type StageNumber = Int where lowering_stage <= it <= Size.largest()
 
-// A rule or an exception, as traces and reports name it. A rule's `stage` and `rule` are its
-// position in the table. An exception's `suffix` is its whole form, and its `replacement` is its
-// base. A step holds all that's needed to replay it, so a trace can outlive its table.
+// A rule, an exception or a word's lowering, as traces and reports name it. A rule's `stage` and
+// `rule` are its position in the table. An exception's `suffix` is its whole form, and its
+// `replacement` is its base. A lowering's are the whole word and its lower-case spelling.
+// A step holds all that's needed to replay it, so a trace can outlive its table.
 pub data Step { stage: StageNumber, rule: Size, stage_name: Text, suffix: Text, replacement: Text }
 
 // `rule` is always 0. If it were the pair's position, taking one pair out of a list would change
@@ -16,12 +18,27 @@ pub fn exception_step(form: Str, base: Str) -> Step {
   Step { stage: exception_stage, rule: 0, stage_name: "exception", suffix: form, replacement: base }
 }
 
+pub fn lowering_step(word: Str, lower: Str) -> Step {
+  Step {
+    stage: lowering_stage,
+    rule: 0,
+    stage_name: "lower case",
+    suffix: word,
+    replacement: lower,
+  }
+}
+
 // Go by this and not by `stage_name`, since a table may have a stage that's named "exception".
 pub fn Step.is_exception(self) -> Bool { @stage == exception_stage }
 
+// Whether the step puts a word in lower case.
+pub fn Step.is_lowering(self) -> Bool { @stage == lowering_stage }
+
+fn Step.takes_whole_word(self) -> Bool { @is_lowering() or @is_exception() }
+
 Step is Shown {
   fn text(self) -> Text {
-    if @is_exception() { return "{@stage_name}: {@suffix} to {@replacement}" }
+    if @takes_whole_word() { return "{@stage_name}: {@suffix} to {@replacement}" }
     if not @changes_word() { return "{@stage_name}: keep -{@suffix}" }
     if @replacement.is_empty() { return "{@stage_name}: drop -{@suffix}" }
     if @suffix.is_empty() { return "{@stage_name}: add -{@replacement}" }
@@ -32,11 +49,11 @@ Step is Shown {
 // This is false for a rule such as -ss to -ss, which only keeps shorter suffixes from matching.
 pub fn Step.changes_word(self) -> Bool { @suffix != @replacement }
 
-// Sorts rules into the table's order, after any exceptions.
+// Sorts rules into the table's order, after any lowering and exceptions.
 pub fn Step.position(self) -> (StageNumber, Size) { (@stage, @rule) }
 
 // The step at this position of a trace removes a suffix that the word doesn't have by then, is an
-// exception whose form isn't the whole word, or would leave no letters.
+// exception or a lowering that isn't of the whole word, or would leave no letters.
 pub data TraceMismatch { position: Size }
 
 TraceMismatch is Shown {
@@ -54,7 +71,12 @@ pub fn replay(word: Str, trace: [Step]) -> Text fails TraceMismatch {
     // The steps so far fit, and give this form.
     invariant fits(word, trace[..position]) and form == replayed(word, trace[..position])
 
-    matches = if step.is_exception() { form == step.suffix } else { form.ends_with(step.suffix) }
+    matches = if step.takes_whole_word() {
+      form == step.suffix
+    } else {
+      form.ends_with(step.suffix)
+    }
+
     if not matches { fail TraceMismatch { position } }
     replace_suffix(edit form, step.suffix, step.replacement)
     if form.is_empty() { fail TraceMismatch { position } }
@@ -73,11 +95,11 @@ pub fn replace_suffix(edit word: Text, suffix: Str, replacement: Str) {
 }
 
 // Whether each step finds its suffix on what the steps before it left, and leaves some letters. An
-// exception has to find nothing else there.
+// exception or a lowering has to find nothing else there.
 pub spec fn fits(word: [u8], trace: [Step]) -> Bool {
   every at, step in trace {
     replayed(word, trace[..at]).ends_with(step.suffix)
-      and (step.stage != exception_stage or replayed(word, trace[..at]).size == step.suffix.size)
+      and (step.stage >= 0 or replayed(word, trace[..at]).size == step.suffix.size)
       and replayed(word, trace[..at + 1]).size > 0
   }
 }

@@ -43,3 +43,26 @@ test "in a trace that's made by hand, an exception goes by what the steps before
 }
 
 expect replay("ran", [exception_step("ran", "")]) fails TraceMismatch { position: 0 }
+
+expect "{lowering_step("Ran", "ran")}" == "lower case: Ran to ran"
+
+test "a lowering step can be told from an exception's, and from a rule's of any name" {
+  lowering = lowering_step("Ran", "ran")
+  expect lowering.is_lowering() and not lowering.is_exception()
+  expect not exception_step("Ran", "ran").is_lowering()
+
+  lookalike = Step { ..step("Ran", "ran"), stage_name: "lower case" }
+  expect not lookalike.is_lowering() and replay("OutRan", [lookalike]) == "Outran"
+}
+
+test "a lowering step fits only its exact, whole word" {
+  trace: List<Step> = [lowering_step("Ran", "ran")]
+  expect replay("Ran", trace) == "ran"
+  expect replay(each("ran", "RAN", "OutRan", "Rans", ""), trace) fails TraceMismatch { position: 0 }
+}
+
+test "in a trace that's made by hand, a lowering goes by what the steps before it left" {
+  trace: List<Step> = [step("s", ""), lowering_step("Ran", "ran")]
+  expect replay("Rans", trace) == "ran"
+  expect replay("OutRans", trace) fails TraceMismatch { position: 1 }
+}
