@@ -8,10 +8,12 @@ must only panic explicitly
 part audit, english, english_exceptions, merges, model, splits, wording
 part proofs/audit, proofs/merges, proofs/model, proofs/splits
 
+import unicode
+
 import ./conditions
 import ./exceptions { ExceptionIndex }
 import ./stages { IndexedStage, is_rising }
-import ./traces { exception_stage, exception_step }
+import ./traces { exception_stage, exception_step, lowering_step }
 
 pub type Alphabet = conditions.Alphabet
 pub type Condition = conditions.Condition
@@ -34,6 +36,7 @@ pub data RuleTable {
 
 pub type Stemmer {
   pub readonly rules: RuleTable,
+  pub readonly ignore_case: Bool,
   indexed: List<IndexedStage>,
   protected: Set<Text>,
   irregular: ExceptionIndex,
@@ -41,17 +44,29 @@ pub type Stemmer {
   claim @indexed.size == @rules.stages.size
   claim every at, indexed in @indexed { identical(indexed.stage, @rules.stages[at]) }
 
-// A word, its stem, and the steps on the way: any exception, and then the rules that fired.
+// A word, its stem, and the steps on the way: any lowering, any exception, and then the rules that
+// fired.
 pub data Stemmed { word: Text, stem: Text, trace: List<Step> }
 
-// Protected words are matched exactly, and come back untouched.
-pub fn Stemmer.new(take rules: RuleTable, take protected: List<Text> = []) -> Stemmer {
-  claim result.rules == old rules
+// Protected words are matched exactly, and come back untouched. With `ignore_case`, any other word
+// gets the stem that its lower-case spelling gets.
+pub fn Stemmer.new(
+  take rules: RuleTable,
+  take protected: List<Text> = [],
+  ignore_case: Bool = false,
+) -> Stemmer {
+  claim result.rules == old rules and result.ignore_case == ignore_case
   claim every word: Text { result.protects(word) == (old protected).has(word) }
   claim every word: Text { result.base_of(word) is none }
 
   indexed = rules.stages.map(stage => IndexedStage(stage))
-  Stemmer { rules, indexed, protected: Set.of(protected), irregular: ExceptionIndex.empty() }
+  Stemmer {
+    rules,
+    ignore_case,
+    indexed,
+    protected: Set.of(protected),
+    irregular: ExceptionIndex.empty(),
+  }
 }
 
 // Each form in the list gets the stem that its base gets, unless the form is protected.
@@ -59,6 +74,7 @@ pub fn Stemmer.with_exceptions(
   take rules: RuleTable,
   pairs: [Exception],
   take protected: List<Text> = [],
+  ignore_case: Bool = false,
 ) -> Stemmer fails BadException {
   claim fails == any at in 0..pairs.size { exceptions.fault_at(pairs, at) is not none }
   claim if fails BadException { pair, position, reason } {
@@ -67,6 +83,7 @@ pub fn Stemmer.with_exceptions(
 
   claim if succeeds {
     result.rules == old rules
+      and result.ignore_case == ignore_case
       and every word: Text { result.protects(word) == (old protected).has(word) }
   }
 
@@ -81,7 +98,7 @@ pub fn Stemmer.with_exceptions(
     }
   }
 
-  Stemmer { ..Stemmer(rules, protected), irregular: ExceptionIndex(pairs) }
+  Stemmer { ..Stemmer(rules, protected, ignore_case), irregular: ExceptionIndex(pairs) }
 }
 
 pub fn Stemmer.protects(self, word: Str) -> Bool { @protected.has(word) }
@@ -92,7 +109,7 @@ pub fn Stemmer.exceptions(self) -> List<Exception> { @irregular.pairs() }
 // The base that the exceptions give a form, whether or not the form is protected.
 pub fn Stemmer.base_of(self, word: Str) -> Str? { @irregular.base_of(word) }
 
-// Case matters, so put a word in lower case first if the rules are.
+// Case matters, unless the stemmer was made with `ignore_case`.
 pub fn Stemmer.stem(self, word: Str) -> Stemmed {
   claim result.word == word and result.stem == @stem_by(@rules, word)
   claim @is_right(result)
@@ -107,9 +124,14 @@ pub fn Stemmer.stem(self, word: Str) -> Stemmed {
   }
 
   var stem: Text = word, trace = List<Step>()
-  if @base_of(word) is some(base) and not @protects(word) {
+  if @lowering_of(word) is some(lower) and not @protects(word) {
+    trace.push(lowering_step(word, lower))
+    stem = lower
+  }
+
+  if @base_of(stem) is some(base) and not @protects(stem) {
+    trace.push(exception_step(stem, base))
     stem = base
-    trace.push(exception_step(word, base))
   }
 
   if @leaves_alone(stem) { return Stemmed { word, stem, trace } }
@@ -187,6 +209,14 @@ pub proof fn other_exceptions_change_nothing(first: Stemmer, second: Stemmer, wo
       first.rules.stages.size,
     )
   }
+}
+
+// The word's lower-case spelling, if case is ignored and that's different, whether or not the word
+// is protected.
+fn Stemmer.lowering_of(self, word: Str) -> Text? {
+  if not @ignore_case { return none }
+  lower = unicode.lower(word)
+  if lower == word { none } else { lower }
 }
 
 fn Stemmer.leaves_alone(self, word: Str) -> Bool {

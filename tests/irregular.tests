@@ -12,8 +12,8 @@ pub fn pairs(list: Str) -> List<Exception> {
   })
 }
 
-pub fn english_with(list: Str, protected: [Text] = []) -> Stemmer {
-  Stemmer.with_exceptions(stemmer.english(), pairs(list), protected)
+pub fn english_with(list: Str, protected: [Text] = [], ignore_case: Bool = false) -> Stemmer {
+  Stemmer.with_exceptions(stemmer.english(), pairs(list), protected, ignore_case)
 }
 
 test "a form's trace is its exception, and then its base's trace" {

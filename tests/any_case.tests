@@ -1,0 +1,79 @@
+// The stems and traces of words when case is ignored.
+import stemmer { Rule, RuleTable, Stage, Stemmer, TraceMismatch, replay }
+
+import ./irregular { english_with }
+
+// Takes "form/base" pairs, with spaces between them.
+pub fn any_case(list: Str = "", protected: [Text] = []) -> Stemmer {
+  english_with(list, protected, ignore_case: true)
+}
+
+test "a word's trace is its lowering, and then its lower-case spelling's trace" {
+  english = Stemmer(stemmer.english(), ignore_case: true)
+  expect "{english.stem("CONNECTIONS")}"
+    == "CONNECTIONS -> connect "
+      + "(lower case: CONNECTIONS to connections; plural: drop -s; last suffix: drop -ion)"
+
+  expect "{english.stem("connects")}" == "connects -> connect (plural: drop -s)"
+}
+
+test "case matters unless the caller asks to ignore it" {
+  expect "{Stemmer(stemmer.english()).stem("CONNECTIONS")}" == "CONNECTIONS -> CONNECTIONS"
+  expect "{english_with("ran/run").stem("Ran")}" == "Ran -> Ran"
+}
+
+test "a word is lowered however short it is" {
+  expect "{any_case().stem("IS")}" == "IS -> is (lower case: IS to is)"
+  expect "{any_case().stem("")}" == " -> "
+}
+
+test "the spelling is Unicode's default one" {
+  english = any_case()
+  expect english.stem("MP3").stem == "mp3" and english.stem("ÉCOLES").stem == "école"
+  expect english.stem("ΟΔΟΣ").stem == "οδος" and english.stem("Σ").stem == "σ"
+  expect english.stem("I").stem == "i" and english.stem("İ").stem == "i\u{307}"
+  expect english.stem("ǅ").stem == "ǆ" and english.stem("MAẞ").stem == "maß"
+}
+
+test "nothing else is normalized" {
+  english = any_case()
+  expect english.stem("E\u{301}COLES").stem == "e\u{301}col"
+  expect english.stem(each("maß", "οδοσ", "ﬁn", "ſun")).trace.is_empty()
+}
+
+test "it's the lower-case spelling's length that counts" {
+  expect any_case().stem("İS").stem == "i\u{307}"
+}
+
+test "the table is used as it's written" {
+  rules: List<Rule> = [Rule { suffix: "S" }, Rule { suffix: "x", replacement: "Z" }]
+  loud = Stemmer(RuleTable { stages: [Stage { name: "loud", rules }] }, ignore_case: true)
+  expect loud.stem("CATS").stem == "cats" and loud.stem("BOX").stem == "boZ"
+}
+
+test "a word that's lowered to a form counts as that form" {
+  stemmed = any_case("mice/mouse").stem("Mice")
+  expect "{stemmed}"
+    == "Mice -> mous (lower case: Mice to mice; exception: mice to mouse; final e: drop -e)"
+
+  expect stemmed.trace.map(step => step.is_lowering()) == [true, false, false]
+  expect stemmed.trace[1..] == english_with("mice/mouse").stem("mice").trace
+}
+
+test "a lowered word's trace replays only on that word" {
+  trace = any_case("mice/mouse").stem("Mice").trace
+  expect replay("Mice", trace) == "mous"
+  expect replay(each("mice", "FieldMice"), trace) fails TraceMismatch { position: 0 }
+}
+
+test "a word whose lower-case spelling is protected is only lowered" {
+  english = any_case("ran/run", protected: ["news", "ran"])
+  expect "{english.stem("News")}" == "News -> news (lower case: News to news)"
+  expect "{english.stem("Ran")}" == "Ran -> ran (lower case: Ran to ran)"
+}
+
+test "a protected word with capitals is untouched, and protects no other spelling" {
+  english = any_case("ran/run", protected: ["AIDS", "Ran"])
+  expect "{english.stem("AIDS")}" == "AIDS -> AIDS" and "{english.stem("Ran")}" == "Ran -> Ran"
+  expect english.stem(each("Aids", "aids")).stem == "aid" and english.stem("RAN").stem == "run"
+}
