@@ -1,5 +1,7 @@
 // Irregular words, and the lists of them that a stemmer accepts.
 
+import unicode
+
 // The form, such as "ran", gets the stem that its base, such as "run", gets.
 pub data Exception { form: Text, base: Text }
 
@@ -12,6 +14,7 @@ pub type Fault =
   | empty           // Its form or its base is empty.
   | different_base  // An earlier pair gives its form a different base.
   | base_is_a_form  // Its base is the form of some pair, which may be itself or a later one.
+  | not_lower_case  // Case is ignored, and its form or its base isn't in lower case.
 
 // The first pair of a list that's at fault. Its position counts repeated pairs too.
 pub data BadException { pair: Exception, position: Size, reason: Fault }
@@ -22,6 +25,7 @@ BadException is Shown {
       :empty => "its form or its base is empty"
       :different_base => "an earlier pair gives its form a different base"
       :base_is_a_form => "its base is also a form"
+      :not_lower_case => "its form or its base isn't in lower case"
     }
 
     "exception {@position} (\"{@pair.form}\" to \"{@pair.base}\") is refused, since {why}"
@@ -35,10 +39,11 @@ pub type ExceptionIndex { bases: Map<Text, Text> = Map() }
 
 pub fn ExceptionIndex.empty() -> ExceptionIndex { ExceptionIndex {} }
 
-pub fn ExceptionIndex.new(pairs: [Exception]) -> ExceptionIndex fails BadException {
-  claim fails == any at in 0..pairs.size { fault_at(pairs, at) is not none }
+pub fn ExceptionIndex.new(pairs: [Exception], ignore_case: Bool = false) -> ExceptionIndex
+    fails BadException {
+  claim fails == any at in 0..pairs.size { fault_at(pairs, at, ignore_case) is not none }
   claim if fails BadException { pair, position, reason } {
-    is_first_at_fault(pairs, position, reason) and pair == pairs[position]
+    is_first_at_fault(pairs, position, reason, ignore_case) and pair == pairs[position]
   }
 
   claim if succeeds {
@@ -60,19 +65,27 @@ pub fn ExceptionIndex.new(pairs: [Exception]) -> ExceptionIndex fails BadExcepti
   }
 
   for position, pair in pairs {
-    if fault_of(pair, bases) is some(reason) { fail BadException { pair, position, reason } }
+    if fault_of(pair, bases, ignore_case) is some(reason) {
+      fail BadException { pair, position, reason }
+    }
   }
 
   ExceptionIndex { bases }
 }
 
 // `first_bases` has each form of the pair's list, with the first base that the list gives it.
-fn fault_of(pair: Exception, first_bases: Map<Text, Text>) -> Fault? {
+fn fault_of(pair: Exception, first_bases: Map<Text, Text>, ignore_case: Bool) -> Fault? {
   if pair.form.is_empty() or pair.base.is_empty() { return :empty }
   if first_bases.get(pair.form) != pair.base { return :different_base }
   if first_bases.has(pair.base) { return :base_is_a_form }
+  if ignore_case and not (is_lower_case(pair.form) and is_lower_case(pair.base)) {
+    return :not_lower_case
+  }
+
   none
 }
+
+fn is_lower_case(word: Str) -> Bool { unicode.lower(word) == word }
 
 pub fn ExceptionIndex.base_of(self, word: Str) -> Str? { try @bases.get(word) }
 
@@ -84,7 +97,7 @@ pub fn ExceptionIndex.pairs(self) -> List<Exception> {
 }
 
 // The first reason, if there's any, that the pair at this position is at fault.
-pub spec fn fault_at(pairs: [Exception], at: Int) -> Fault? {
+pub spec fn fault_at(pairs: [Exception], at: Int, ignore_case: Bool) -> Fault? {
   pair = pairs.get(at) else return none
   if pair.form.size == 0 or pair.base.size == 0 { return :empty }
   if any earlier in 0..at {
@@ -94,13 +107,23 @@ pub spec fn fault_at(pairs: [Exception], at: Int) -> Fault? {
   }
 
   if any other in pairs { other.form == pair.base } { return :base_is_a_form }
+  if ignore_case
+      and (unicode.lowered(pair.form) != pair.form or unicode.lowered(pair.base) != pair.base) {
+    return :not_lower_case
+  }
+
   none
 }
 
-pub spec fn is_first_at_fault(pairs: [Exception], position: Int, reason: Fault) -> Bool {
+pub spec fn is_first_at_fault(
+  pairs: [Exception],
+  position: Int,
+  reason: Fault,
+  ignore_case: Bool,
+) -> Bool {
   0 <= position < pairs.size
-    and fault_at(pairs, position) == reason
-    and every earlier in 0..position { fault_at(pairs, earlier) is none }
+    and fault_at(pairs, position, ignore_case) == reason
+    and every earlier in 0..position { fault_at(pairs, earlier, ignore_case) is none }
 }
 
 // Whether the map has just the forms of the first `count` pairs, each with the first of its bases.

@@ -6,13 +6,14 @@ fn pairs(list: Str) -> List<Exception> {
   })
 }
 
-fn refusal(list: [Exception]) -> BadException? {
-  _ = ExceptionIndex(list) catch bad { return bad }
+fn refusal(list: [Exception], ignore_case: Bool = false) -> BadException? {
+  _ = ExceptionIndex(list, ignore_case) catch bad { return bad }
   none
 }
 
-fn expect_refused(list: Str, position: Size, reason: Fault) {
-  expect refusal(pairs(list)) == BadException { pair: pairs(list)[position], position, reason }
+fn expect_refused(list: Str, position: Size, reason: Fault, ignore_case: Bool = false) {
+  expect refusal(pairs(list), ignore_case)
+    == BadException { pair: pairs(list)[position], position, reason }
 }
 
 test "a form is looked up exactly" {
@@ -60,8 +61,31 @@ test "a refusal says which pair, and why" {
   ]
 }
 
+test "when case is ignored, a form and its base have to be in lower case" {
+  expect_refused("ran/run Mice/mouse", 1, :not_lower_case, ignore_case: true)
+  expect_refused("mice/Mouse", 0, :not_lower_case, ignore_case: true)
+  expect_refused("yeux/Œil", 0, :not_lower_case, ignore_case: true)
+  expect refusal(pairs("yeux/œil maß/messen mp3s/mp3"), ignore_case: true) is none
+  expect refusal(pairs(each("ran/run Mice/mouse", "mice/Mouse"))) is none
+}
+
+test "a capital is the last reason, and the others go by exact spellings" {
+  expect_refused("Ran/", 0, :empty, ignore_case: true)
+  expect_refused("ran/run ran/Run", 1, :different_base, ignore_case: true)
+  expect_refused("Laid/lay lay/lie", 0, :base_is_a_form, ignore_case: true)
+  expect_refused("ran/run Ran/go", 1, :not_lower_case, ignore_case: true)
+  expect_refused("laid/lay Lay/lie", 1, :not_lower_case, ignore_case: true)
+  expect_refused("Ran/run is/", 0, :not_lower_case, ignore_case: true)
+}
+
+test "a refusal for a capital says so" {
+  bad = refusal(pairs("Ran/run"), ignore_case: true) else panic("not refused")
+  expect "{bad}"
+    == `exception 0 ("Ran" to "run") is refused, since its form or its base isn't in lower case`
+}
+
 // The plain model of a refusal, which compares each pair with every other.
-fn first_at_fault(list: [Exception]) -> BadException? {
+fn first_at_fault(list: [Exception], ignore_case: Bool) -> BadException? {
   for position, pair in list {
     reason: Fault = if pair.form == "" or pair.base == "" {
       :empty
@@ -69,6 +93,8 @@ fn first_at_fault(list: [Exception]) -> BadException? {
       :different_base
     } else if list.any(other => other.form == pair.base) {
       :base_is_a_form
+    } else if ignore_case and (pair.form + pair.base).bytes.any(byte => byte is 'A'..='Z') {
+      :not_lower_case
     } else {
       continue
     }
@@ -80,13 +106,14 @@ fn first_at_fault(list: [Exception]) -> BadException? {
 }
 
 test "every list of three pairs, from four words and the empty one, is judged as the model says" {
-  words: List<Text> = ["", "a", "b", "c", "d"]
+  ignore_case = each(false, true)
+  words: List<Text> = ["", "a", "b", "c", each("d", "A")]
   choices = words.flat_map(form => words.map(base => Exception { form, base }))
   for first in choices {
     for second in choices {
       for third in choices {
         list: List<Exception> = [first, second, third]
-        expect refusal(list) == first_at_fault(list)
+        expect refusal(list, ignore_case) == first_at_fault(list, ignore_case)
       }
     }
   }

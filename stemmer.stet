@@ -69,16 +69,17 @@ pub fn Stemmer.new(
   }
 }
 
-// Each form in the list gets the stem that its base gets, unless the form is protected.
+// Each form in the list gets the stem that its base gets, unless the form is protected. With
+// `ignore_case`, the forms and bases have to be in lower case.
 pub fn Stemmer.with_exceptions(
   take rules: RuleTable,
   pairs: [Exception],
   take protected: List<Text> = [],
   ignore_case: Bool = false,
 ) -> Stemmer fails BadException {
-  claim fails == any at in 0..pairs.size { exceptions.fault_at(pairs, at) is not none }
+  claim fails == any at in 0..pairs.size { exceptions.fault_at(pairs, at, ignore_case) is not none }
   claim if fails BadException { pair, position, reason } {
-    exceptions.is_first_at_fault(pairs, position, reason) and pair == pairs[position]
+    exceptions.is_first_at_fault(pairs, position, reason, ignore_case) and pair == pairs[position]
   }
 
   claim if succeeds {
@@ -98,7 +99,10 @@ pub fn Stemmer.with_exceptions(
     }
   }
 
-  Stemmer { ..Stemmer(rules, protected, ignore_case), irregular: ExceptionIndex(pairs) }
+  Stemmer {
+    ..Stemmer(rules, protected, ignore_case),
+    irregular: ExceptionIndex(pairs, ignore_case),
+  }
 }
 
 pub fn Stemmer.protects(self, word: Str) -> Bool { @protected.has(word) }

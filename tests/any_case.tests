@@ -1,5 +1,5 @@
 // The stems and traces of words when case is ignored.
-import stemmer { Rule, RuleTable, Stage, Stemmer, TraceMismatch, replay }
+import stemmer { BadException, Rule, RuleTable, Stage, Stemmer, TraceMismatch, replay }
 
 import ./irregular { english_with }
 
@@ -76,4 +76,21 @@ test "a protected word with capitals is untouched, and protects no other spellin
   english = any_case("ran/run", protected: ["AIDS", "Ran"])
   expect "{english.stem("AIDS")}" == "AIDS -> AIDS" and "{english.stem("Ran")}" == "Ran -> Ran"
   expect english.stem(each("Aids", "aids")).stem == "aid" and english.stem("RAN").stem == "run"
+}
+
+test "a pair with a capital makes no stemmer that ignores case, even if it's protected" {
+  protected: List<Text> = if each(false, true) { ["Mice"] } else { [] }
+  expect any_case("ran/run Mice/mouse", protected) fails BadException {
+    position: 1,
+    reason: :not_lower_case,
+    ..,
+  }
+
+  expect english_with("ran/run Mice/mouse", protected).base_of("Mice") == "mouse"
+}
+
+test "the English exceptions can be used" {
+  english =
+    Stemmer.with_exceptions(stemmer.english(), stemmer.english_exceptions(), ignore_case: true)
+  expect english.stem("Ran").stem == "run"
 }
