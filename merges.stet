@@ -3,7 +3,8 @@ part of stemmer
 
 // In one stage, words that still differed were brought to the same `form`, and stayed together from
 // there to their `stem`. There are at least two branches, and at most one of them has no rule.
-// The exceptions count as a stage here, and each of them as a rule.
+// The exceptions count as a stage here, and each of them as a rule. So does lowering, with a rule
+// for each word that it changes.
 pub data Merge { form: Text, stem: Text, branches: List<Branch> }
 
 // Words that entered a merge as the same `form`. The rule is none if the stage didn't change them.
@@ -13,8 +14,8 @@ pub data Branch { form: Text, rule: Step?, words: List<Text> }
 // since copies would take memory by the square of their number.
 pub data RuleMerges { rule: Step, merges: List<Frozen<Merge>> }
 
-// Says which of these words each rule merges, in the table's order after any exceptions. It leaves
-// out a rule that only changes words and brings none together.
+// Says which of these words each rule merges, in the table's order after any lowerings and
+// exceptions. It leaves out a rule that only changes words and brings none together.
 pub fn Stemmer.merges(self, words: [Text]) -> List<RuleMerges> {
   claim every entry in result {
     every merge in entry.merges {
@@ -154,7 +155,7 @@ fn Stemmer.merges_of_family(self, family: [Stemmed]) -> List<Merge> {
   claim lists_every_pair(result, family)
 
   var merges = List<Merge>(), clusters: List<List<Size>> = [List.filled_by(family.size, at => at)]
-  for stage in reverse exception_stage..@rules.stages.size {
+  for stage in reverse lowering_stage..@rules.stages.size {
     // A cluster's words are together from this stage on.
     invariant every cluster in clusters { @is_cluster(cluster, family, stage) }
 

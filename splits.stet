@@ -6,7 +6,7 @@ part of stemmer
 pub data Split { group: Size, parts: List<Part>, causes: List<Cause> }
 
 // The words of a group that got one stem, and the rules that changed them, in the table's order
-// after any exceptions.
+// after any lowerings and exceptions.
 pub data Part { stem: Text, words: List<Text>, rules: List<Step> }
 
 // Had this one decision gone the other way, the word's stem would be `stem_otherwise`. A word of

@@ -13,7 +13,7 @@ import unicode
 import ./conditions
 import ./exceptions { ExceptionIndex }
 import ./stages { IndexedStage, is_rising }
-import ./traces { exception_stage, exception_step, lowering_step }
+import ./traces { exception_stage, exception_step, lowering_stage, lowering_step }
 
 pub type Alphabet = conditions.Alphabet
 pub type Condition = conditions.Condition
@@ -227,11 +227,12 @@ fn Stemmer.leaves_alone(self, word: Str) -> Bool {
   @protects(word) or word.char_count() < @rules.min_letters
 }
 
-// Sorts steps as the reports list them: exceptions in their list's order, and then rules in the
-// table's.
-fn Stemmer.rank(self, step: Step) -> (Int, Int) {
-  if not step.is_exception() { return step.position() }
-  (step.stage, @irregular.rank_of(step.suffix) else panic("a step's exception isn't in the list"))
+// Sorts steps as the reports list them: lowerings by their words, exceptions in their list's order,
+// and then rules in the table's. Text sorts by its UTF-8 bytes, and so by its code points.
+fn Stemmer.rank(self, step: Step) -> (Int, Int, Str) {
+  if not step.is_exception() { return (step.stage, step.rule, step.suffix) }
+  place = @irregular.rank_of(step.suffix) else panic("a step's exception isn't in the list")
+  (step.stage, place, step.suffix)
 }
 
 fn Stemmer.step(self, stage: Size, rule: Size) -> Step {
