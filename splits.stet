@@ -21,6 +21,8 @@ pub data Cause { word: Text, decision: Decision, stem_otherwise: Text }
 // since its exception would apply at any length.
 // If an exception applied, `stem_otherwise` is the stem by a list without that pair. The decisions
 // after it were made about the base, and the last three say that the base was left alone.
+// Lowering isn't a decision. A lowered word's decisions were all made about its lower-case
+// spelling. A protected word that would otherwise be lowered is just `protected`, like a form.
 pub type Decision =
   | fired(Step)
   | refused(Step)
@@ -157,23 +159,29 @@ fn Stemmer.reversals(self, stemmed: Stemmed) -> List<Cause> {
   }
 
   word = stemmed.word
-  var found = List<Cause>(), start: Str = word
-  if @base_of(word) is some(base) {
-    if @protects(word) {
+  lowered = @lowering_of(word)
+  spelling: Str = if lowered is some(lower) { lower } else { word }
+  if lowered is not none and @protects(word) {
+    return [Cause { word, decision: :protected, stem_otherwise: @stem(spelling).stem }]
+  }
+
+  var found = List<Cause>(), start = spelling
+  if @base_of(spelling) is some(base) {
+    if @protects(spelling) {
       return [Cause { word, decision: :protected, stem_otherwise: @stem(base).stem }]
     }
 
     found.push(Cause {
       word,
-      decision: :exception_applied(Exception { form: word, base }),
-      stem_otherwise: if @leaves_alone(word) { word } else { @finish(word, 0) },
+      decision: :exception_applied(Exception { form: spelling, base }),
+      stem_otherwise: if @leaves_alone(spelling) { spelling } else { @finish(spelling, 0) },
     })
 
     start = base
   }
 
   is_too_short = start.char_count() < @rules.min_letters
-  if why_left_alone(start != word, @protects(start), is_too_short) is some(decision) {
+  if why_left_alone(start != spelling, @protects(start), is_too_short) is some(decision) {
     found.push(Cause { word, decision, stem_otherwise: @finish(start, 0) })
     return found
   }
