@@ -2,6 +2,8 @@
 import stemmer { BadException, Rule, RuleTable, Stage, Stemmer, TraceMismatch, replay }
 
 import ./irregular { english_with }
+import ./small_world { protected_for, spelling_of }
+import ./wide_world { WideWorld }
 
 // Takes "form/base" pairs, with spaces between them.
 pub fn any_case(list: Str = "", protected: [Text] = []) -> Stemmer {
@@ -93,4 +95,21 @@ test "the English exceptions can be used" {
   english =
     Stemmer.with_exceptions(stemmer.english(), stemmer.english_exceptions(), ignore_case: true)
   expect english.stem("Ran").stem == "run"
+}
+
+test "a word gets what its spelling would with the option off, for any table" (seed: u64) {
+  WideWorld { stemmer: on, words, .. } = WideWorld.ignoring_case(seed)
+  off = Stemmer.with_exceptions(on.rules, on.exceptions(), protected_for(on, words))
+  for word in words {
+    stemmed = on.stem(word)
+    spelling = spelling_of(on, word)
+    expect replay(word, stemmed.trace) == stemmed.stem
+    if spelling == word {
+      expect stemmed == off.stem(word)
+    } else {
+      expect stemmed.word == word and stemmed.stem == off.stem(spelling).stem
+      expect "{stemmed.trace[0]}" == "lower case: {word} to {spelling}"
+      expect stemmed.trace[1..] == off.stem(spelling).trace
+    }
+  }
 }

@@ -43,6 +43,11 @@ test "the wrong merges are exact for tables of any shape and alphabet" (seed: u6
   expect_wrong_merges(world.stemmer, world.groups)
 }
 
+test "the wrong merges are exact when case is ignored" (seed: u64) {
+  world = WideWorld.ignoring_case(seed)
+  expect_wrong_merges(world.stemmer, world.groups)
+}
+
 test "the wrong merges are exact when many forms have one base" (seed: u64) {
   var rng = random.new(seed)
   words: List<Text> = List.filled_by(14, at => "{at}")

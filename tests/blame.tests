@@ -1,7 +1,7 @@
 // What an audit blames for a split. splits.tests compares the causes with a model.
 import stemmer { Cause, Rule, RuleTable, Stage, Stemmer, Step }
 
-import ./small_world { World, every_word, negating, protected_for, steps_of, without }
+import ./small_world { World, every_word, negating, protected_for, spelling_of, steps_of, without }
 import ./wide_world { WideWorld }
 
 fn one_stage(take rules: List<Rule>) -> RuleTable {
@@ -163,6 +163,11 @@ test "a split names those rules for tables of any shape and alphabet" (seed: u64
   expect_blame(world.stemmer, world.words)
 }
 
+test "a split names those rules when case is ignored" (seed: u64) {
+  world = WideWorld.ignoring_case(seed)
+  expect_blame(world.stemmer, world.words)
+}
+
 // Each pair is audited alone, so that no third word can get the rule named for it.
 fn expect_blame(small: Stemmer, words: [Text]) {
   for rule in steps_of(small) {
@@ -188,6 +193,11 @@ test "a cause says all that has to change, for tables of any shape and alphabet"
   expect_true_causes(world.stemmer, world.words)
 }
 
+test "a cause says all that has to change when case is ignored" (seed: u64) {
+  world = WideWorld.ignoring_case(seed)
+  expect_true_causes(world.stemmer, world.words)
+}
+
 fn expect_true_causes(small: Stemmer, words: [Text]) {
   for cause in small.audit([words]).splits.flat_map(split => split.causes) {
     expect acting_on(small, cause).stem(cause.word).stem == cause.stem_otherwise
@@ -205,13 +215,19 @@ fn acting_on(small: Stemmer, cause: Cause) -> Stemmer {
 
   if said.contains("an exception applied") {
     others = small.exceptions().filter(pair => not said.ends_with("({pair.form} to {pair.base})"))
-    return Stemmer.with_exceptions(small.rules, others, protected_for(small, [word]))
+    return Stemmer.with_exceptions(
+      small.rules,
+      others,
+      protected_for(small, [word]),
+      small.ignore_case,
+    )
   }
 
+  spelling = spelling_of(small, word)
   subject: Text = if said.contains("its base") {
-    small.base_of(word) else panic("no base")
+    small.base_of(spelling) else panic("no base")
   } else {
-    word
+    spelling
   }
 
   min_letters = if said.contains("too short") {
@@ -222,5 +238,10 @@ fn acting_on(small: Stemmer, cause: Cause) -> Stemmer {
 
   protected =
     protected_for(small, [word]).filter(other => other != subject or not said.contains("protected"))
-  Stemmer.with_exceptions(RuleTable { ..small.rules, min_letters }, small.exceptions(), protected)
+  Stemmer.with_exceptions(
+    RuleTable { ..small.rules, min_letters },
+    small.exceptions(),
+    protected,
+    small.ignore_case,
+  )
 }

@@ -125,3 +125,19 @@ test "an audit of 100,000 forms takes under 3 s, even if they all have one base"
 
   expect is_clean == (grouping == :by_root)
 }
+
+test "the reports on 32,768 spellings of one word take under 1 s" {
+  var words: List<Text> = [""]
+  for letter in "characteristics".chars {
+    words = words.flat_map(word => ["{word}{letter}", word + "{letter}".upper_ascii()])
+  }
+
+  english = Stemmer(stemmer.english(), ignore_case: true)
+  grouping: Grouping = each(:by_root, :each_alone, :each_with_first)
+  groups = grouping.of([words])
+  answers = tasks.isolated(limits: Limits { cpu: :total(1s) }, () => {
+    (english.merges(words).size, english.audit(groups).is_clean())
+  })
+
+  expect answers == (32_767, grouping == :by_root)
+}

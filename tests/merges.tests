@@ -1,6 +1,6 @@
 import stemmer { Branch, Merge, Rule, RuleTable, Stage, Stemmer, Step }
 
-import ./small_world { World, every_word, rules_that_merge, steps_of }
+import ./small_world { World, every_word, lowerings_of, rules_that_merge, steps_of }
 import ./wide_world { WideWorld }
 
 test "each rule lists the words that it brought together" {
@@ -42,10 +42,15 @@ test "the merges are exact for tables of any shape and alphabet" (seed: u64) {
   expect_merges(world.stemmer, world.words)
 }
 
+test "the merges are exact when case is ignored" (seed: u64) {
+  world = WideWorld.ignoring_case(seed)
+  expect_merges(world.stemmer, world.words)
+}
+
 fn expect_merges(small: Stemmer, words: [Text]) {
   report = small.merges(words)
   rules = report.map(entry => entry.rule)
-  expect rules == steps_of(small).filter(step => rules.has(step))
+  expect rules == (lowerings_of(small, words) + steps_of(small)).filter(step => rules.has(step))
   expect report.all(
     entry => not entry.merges.is_empty() and entry.merges.size == Set.of(entry.merges).size
   )

@@ -1,5 +1,6 @@
 // Generated tables and words over two letters, so that suffixes match and words collide often.
 import stemmer { Condition, Exception, Rule, RuleTable, Stage, Stemmer, Step }
+import unicode
 
 // The number's binary digits after the first, as a and b. So there's one for each short word.
 pub type Word = Int where 1 <= it < 32
@@ -52,6 +53,23 @@ pub fn acceptable(drawn: [Exception]) -> List<Exception> {
   kept
 }
 
+// The plain model of lowering: the spelling that a word is stemmed by.
+pub fn spelling_of(small: Stemmer, word: Str) -> Text {
+  if small.ignore_case and not small.protects(word) { unicode.lower(word) } else { word }
+}
+
+// The step of each word that's lowered, in the order of their code points.
+pub fn lowerings_of(small: Stemmer, words: [Text]) -> List<Step> {
+  lowered = words.filter(word => spelling_of(small, word) != word)
+  lowered.sorted_by(word => word.char_list().map(letter => Int(letter))).map(word => Step {
+    stage: -2,
+    rule: 0,
+    stage_name: "lower case",
+    suffix: word,
+    replacement: spelling_of(small, word),
+  })
+}
+
 // Every exception, and then every rule of the table, in order.
 pub fn steps_of(small: Stemmer) -> List<Step> {
   var steps = small.exceptions().map(pair => Step {
@@ -76,12 +94,22 @@ pub fn steps_of(small: Stemmer) -> List<Step> {
 pub fn without(small: Stemmer, step: Step, words: [Text]) -> Stemmer {
   if step.is_exception() {
     others = small.exceptions().filter(pair => pair.form != step.suffix)
-    return Stemmer.with_exceptions(small.rules, others, protected_for(small, words))
+    return Stemmer.with_exceptions(
+      small.rules,
+      others,
+      protected_for(small, words),
+      small.ignore_case,
+    )
   }
 
   var changed = copy small.rules
   _ = changed.stages[step.stage].rules.remove(step.rule)
-  Stemmer.with_exceptions(changed, small.exceptions(), protected_for(small, words))
+  Stemmer.with_exceptions(
+    changed,
+    small.exceptions(),
+    protected_for(small, words),
+    small.ignore_case,
+  )
 }
 
 // The same stemmer as far as these words go, with one rule's condition negated.
@@ -89,13 +117,18 @@ pub fn negating(small: Stemmer, step: Step, words: [Text]) -> Stemmer {
   var changed = copy small.rules
   edit rule = changed.stages[step.stage].rules[step.rule]
   rule.condition = :none_of([rule.condition])
-  Stemmer.with_exceptions(changed, small.exceptions(), protected_for(small, words))
+  Stemmer.with_exceptions(
+    changed,
+    small.exceptions(),
+    protected_for(small, words),
+    small.ignore_case,
+  )
 }
 
-// The protected words that could matter to these, which may be their bases.
+// The protected words that could matter to these, which may be their bases or spellings.
 pub fn protected_for(small: Stemmer, words: [Text]) -> List<Text> {
   bases = small.exceptions().map(pair => pair.base)
-  (bases + words).filter(word => small.protects(word))
+  (bases + words + words.map(word => unicode.lower(word))).filter(word => small.protects(word))
 }
 
 fn SmallRule.spelled(self) -> Rule {
@@ -121,10 +154,10 @@ fn form_before(small: Stemmer, word: Str, stage: Int) -> Text {
 
 // The plain model of a merge: the rules that changed either word in the last stage that they
 // entered with different forms. There are none if the words' stems differ. The exceptions are
-// stage -1.
+// stage -1, and lowering is stage -2.
 pub fn rules_that_merge(small: Stemmer, first: Str, second: Str) -> Set<Step> {
   if small.stem(first).stem != small.stem(second).stem { return Set() }
-  for stage in reverse -1..small.rules.stages.size {
+  for stage in reverse -2..small.rules.stages.size {
     if form_before(small, first, stage) != form_before(small, second, stage) {
       steps = small.stem(first).trace + small.stem(second).trace
       return Set.of(steps.filter(step => step.stage == stage and step.suffix != step.replacement))

@@ -1,6 +1,7 @@
 import stemmer { Cause, Decision, Exception, RuleTable, Split, Stemmer }
+import unicode
 
-import ./small_world { Word, World, negating, spell, steps_of, without }
+import ./small_world { Word, World, lowerings_of, negating, spell, spelling_of, steps_of, without }
 import ./wide_world { WideWorld }
 
 fn split_of(take group: List<Text>, protected: [Text] = []) -> Split {
@@ -69,6 +70,11 @@ test "the splits are exact for tables of any shape and alphabet" (seed: u64) {
   expect_splits(world.stemmer, world.groups)
 }
 
+test "the splits are exact when case is ignored" (seed: u64) {
+  world = WideWorld.ignoring_case(seed)
+  expect_splits(world.stemmer, world.groups)
+}
+
 fn expect_splits(small: Stemmer, groups: [List<Text>]) {
   splits = small.audit(groups).splits
   expect splits.map(split => split.group) == List
@@ -82,15 +88,25 @@ fn expect_splits(small: Stemmer, groups: [List<Text>]) {
       expect part.words == words.filter(word => small.stem(word).stem == part.stem)
       steps = part.words.flat_map(word => small.stem(word).trace)
       changes = steps.filter(step => step.suffix != step.replacement)
-      expect part.rules == steps_of(small).filter(step => changes.has(step))
+      in_order = lowerings_of(small, words) + steps_of(small)
+      expect part.rules == in_order.filter(step => changes.has(step))
     }
   }
 }
 
 // The plain model of a decision going the other way: stem the word again, by a table in which one
 // rule's condition is negated, or which lacks one rule, or which leaves no word alone. A form has
-// its exception, and then its base's decisions.
+// its exception, and then its base's decisions. A lowered word has its spelling's.
 fn reversals(small: Stemmer, word: Str) -> List<Cause> {
+  lower = unicode.lower(word)
+  if small.ignore_case and small.protects(word) and lower != word {
+    return [Cause { word, decision: :protected, stem_otherwise: small.stem(lower).stem }]
+  }
+
+  spelling_reversals(small, spelling_of(small, word)).map(cause => Cause { ..cause, word })
+}
+
+fn spelling_reversals(small: Stemmer, word: Str) -> List<Cause> {
   pair = small.exceptions().first_where(pair => pair.form == word)
     else return regular_reversals(small, word)
 
@@ -159,6 +175,12 @@ test "the causes are the decisions whose opposites would join two parts" (
 
 test "the causes are exact for tables of any shape and alphabet" (seed: u64) {
   world = WideWorld(seed)
+  expect_causes(world.stemmer, world.words)
+  for group in world.groups { expect_causes(world.stemmer, Set.of(group).keys()) }
+}
+
+test "the causes are exact when case is ignored" (seed: u64) {
+  world = WideWorld.ignoring_case(seed)
   expect_causes(world.stemmer, world.words)
   for group in world.groups { expect_causes(world.stemmer, Set.of(group).keys()) }
 }

@@ -2,8 +2,9 @@
 // one to four bytes. small_world.tests has denser tables, which are easier to read when one fails.
 import random { Rng }
 import stemmer { Alphabet, Condition, Exception, Rule, RuleTable, Sound, Stage, Stemmer }
+import unicode
 
-import ./small_world { acceptable }
+import ./small_world { acceptable, protected_for }
 
 // The words are all different. Most end in some of the table's suffixes, so that its rules match.
 pub data WideWorld { stemmer: Stemmer, words: List<Text>, groups: List<List<Text>> }
@@ -33,6 +34,33 @@ pub fn WideWorld.new(seed: u64) -> WideWorld {
   unguarded = Stemmer(RuleTable { ..rules, min_letters: 0 })
   groups += pairs.map(pair => [pair.form, unguarded.stem(pair.base).stem])
   WideWorld { stemmer: Stemmer.with_exceptions(rules, pairs, protected), words, groups }
+}
+
+// The same world with case ignored, and with capitals in more spellings of some of its words. A few
+// of those are protected.
+pub fn WideWorld.ignoring_case(seed: u64) -> WideWorld {
+  plain = WideWorld(seed)
+  var rng = random.new(seed)
+  chosen = List.filled_by(5, _ => pick(edit rng, plain.words))
+  recased =
+    List.filled_by(10, _ => pick(edit rng, chosen)).map(word => draw_capitals(edit rng, word))
+  words = Set.of(plain.words + recased).keys()
+  groups = plain.groups.map(group => group.map(word => draw_capitals(edit rng, word)))
+    + List.filled_by(4, _ => [pick(edit rng, recased), pick(edit rng, chosen)])
+
+  protected = protected_for(plain.stemmer, plain.words) + recased.filter(_ => rng.below(4) == 0)
+  pairs = plain.stemmer.exceptions()
+  any_case = Stemmer.with_exceptions(plain.stemmer.rules, pairs, protected, ignore_case: true)
+  WideWorld { stemmer: any_case, words, groups }
+}
+
+fn draw_capitals(edit rng: Rng, word: Str) -> Text {
+  var recased = ""
+  for letter in word.chars {
+    recased.push_char(if rng.below(2) == 0 { unicode.upper_char(letter) } else { letter })
+  }
+
+  recased
 }
 
 // There are few bases, so that forms share them. Some are short, and needn't be among the words.
@@ -97,13 +125,15 @@ fn draw_text(edit rng: Rng, letters: [Text], longest: Int) -> Text {
 fn pick(edit rng: Rng, choices: [Text]) -> Text { choices[rng.below(choices.size)] }
 
 test "these worlds often have wrong merges, and every kind of cause" {
+  ignore_case = each(false, true)
   var counts = Map<Text, Int>()
   for seed in 0..100 {
-    world = WideWorld(u64(seed))
+    world = if ignore_case { WideWorld.ignoring_case(u64(seed)) } else { WideWorld(u64(seed)) }
     audit = world.stemmer.audit(world.groups)
     for wrong in audit.wrong_merges {
       is_by_exception = wrong.merge.rules().any(rule => rule.is_exception())
       counts.increment(if is_by_exception { "wrong merge by exception" } else { "wrong merge" })
+      if wrong.merge.rules().any(rule => rule.is_lowering()) { counts.increment("by lowering") }
     }
 
     for cause in audit.splits.flat_map(split => split.causes) {
@@ -122,5 +152,6 @@ test "these worlds often have wrong merges, and every kind of cause" {
     }
   }
 
-  expect counts.size == 12 and counts.all((_, count) => count >= 10)
+  expect counts.size == (if ignore_case { 13 } else { 12 })
+  expect counts.all((_, count) => count >= 10)
 }
