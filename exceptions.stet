@@ -56,6 +56,8 @@ pub fn ExceptionIndex.new(pairs: [Exception], ignore_case: Bool = false) -> Exce
     }
   }
 
+  claim if succeeds and ignore_case { result.is_in_lower_case() }
+
   // A pair may be at fault because of a later one, so all of the forms are gathered first.
   var bases = Map<Text, Text>()
   for done, pair in pairs {
@@ -94,6 +96,14 @@ pub fn ExceptionIndex.rank_of(self, form: Str) -> Int? { @bases.position(form) }
 
 pub fn ExceptionIndex.pairs(self) -> List<Exception> {
   @bases.map((form, base) => Exception { form, base })
+}
+
+pub spec fn ExceptionIndex.is_in_lower_case(self) -> Bool {
+  opaque
+
+  every form, base in @bases {
+    unicode.lowered(form) == form and unicode.lowered(base) == base
+  }
 }
 
 // The first reason, if there's any, that the pair at this position is at fault.

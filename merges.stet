@@ -188,7 +188,7 @@ fn Stemmer.merges_of_family(self, family: [Stemmed]) -> List<Merge> {
     clusters = earlier
   }
 
-  prove every member in family { @form_at(member.word, exception_stage) == member.word }
+  prove every member in family { @form_at(member.word, lowering_stage) == member.word }
 
   merges.reverse()
   merges
@@ -311,7 +311,7 @@ pub spec fn Merge.has_only(self, words: [Text]) -> Bool {
 pub spec fn Stemmer.is_true_merge(self, merge: Merge) -> Bool {
   opaque
 
-  any stage in exception_stage..@rules.stages.size { @is_merge_in(merge, stage) }
+  any stage in lowering_stage..@rules.stages.size { @is_merge_in(merge, stage) }
 }
 
 spec fn Stemmer.is_merge_in(self, merge: Merge, stage: Int) -> Bool {

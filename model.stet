@@ -1,23 +1,42 @@
 // A plain definition of a word's stem, by any table. Claims use it, and it never runs.
 part of stemmer
 
-// The stem that a word would get if the stemmer had this table, and the same exceptions and
-// protected words.
+// The stem that a word would get if the stemmer had this table, and the same exceptions, protected
+// words and option for case.
 pub spec fn Stemmer.stem_by(self, rules: RuleTable, word: Str) -> [u8] {
   @regular_stem(rules, @start(word))
 }
 
-// Whether an exception applies to the word.
+// Unicode's default lower-case spelling of a word, as text. It doesn't matter what this gives if
+// that's too long for any text, since no call that lowers such a word returns.
+pub spec fn lower_case(word: Str) -> Str {
+  opaque
+
+  claim result.size <= max(word.size, Size.max_items())
+
+  lower = unicode.lowered(word)
+  if lower.size <= Size.max_items() { lower.utf8() else word } else { word }
+}
+
+// What lowering makes of a word.
+pub spec fn Stemmer.spelling(self, word: Str) -> Str {
+  if @ignore_case and not @protects(word) { lower_case(word) } else { word }
+}
+
+pub spec fn Stemmer.is_lowered(self, word: Str) -> Bool { @spelling(word) != word }
+
+// Whether an exception applies to the word's spelling.
 pub spec fn Stemmer.is_swapped(self, word: Str) -> Bool {
-  @base_of(word) is not none and not @protects(word)
+  @base_of(@spelling(word)) is not none and not @protects(@spelling(word))
 }
 
-// What the exceptions make of a word.
+// What lowering and then the exceptions make of a word.
 pub spec fn Stemmer.start(self, word: Str) -> Str {
-  if @protects(word) { word } else { @base_of(word) else word }
+  spelling = @spelling(word)
+  if @protects(spelling) { spelling } else { @base_of(spelling) else spelling }
 }
 
-// The stem that a word would get by this table, if no exception had it as a form.
+// The stem that a word would get by this table, with no lowering and no exception.
 pub spec fn Stemmer.regular_stem(self, rules: RuleTable, word: Str) -> [u8] {
   if @protects(word) { word } else { rules.unprotected_stem(word) }
 }
@@ -35,9 +54,10 @@ pub spec fn RuleTable.run(self, form: [u8], first: Int, end: Int) -> [u8] {
   @stages[end - 1].outcome(@run(form, first, end - 1), @alphabet)
 }
 
-// What's left of a word when it reaches a stage, which may be that of the exceptions.
+// What's left of a word when it reaches a stage, which may be that of lowering or the exceptions.
 pub spec fn Stemmer.form_at(self, word: Str, stage: Int) -> [u8] {
-  if stage <= exception_stage { return word }
+  if stage <= lowering_stage { return word }
+  if stage == exception_stage { return @spelling(word) }
   if @is_left_alone(word) { @start(word) } else { @rules.run(@start(word), 0, stage) }
 }
 
@@ -72,11 +92,11 @@ pub spec fn RuleTable.admitting(self, word: Str) -> RuleTable {
 spec fn Stemmer.is_right(self, stemmed: Stemmed) -> Bool {
   traces.fits(stemmed.word, stemmed.trace)
     and stemmed.stem == @form_at(stemmed.word, @rules.stages.size)
-    and every stage in exception_stage..=@rules.stages.size {
+    and every stage in lowering_stage..=@rules.stages.size {
       traces.replayed(stemmed.word, steps_before(stemmed.trace, stage))
         == @form_at(stemmed.word, stage)
     }
-    and every stage in exception_stage..@rules.stages.size {
+    and every stage in lowering_stage..@rules.stages.size {
       @is_change(
         change_among(stemmed.trace, stage),
         stage,
@@ -94,21 +114,35 @@ spec fn change_among(trace: [Step], stage: Int) -> Step? {
   trace.first_where(step => step.stage == stage and step.suffix != step.replacement)
 }
 
-// Whether the step names the rule that its stage chooses for this form, or the exception that
-// applies to it.
+// Whether the step names the rule that its stage chooses for this form, or the lowering or
+// exception that applies to it.
 spec fn Stemmer.is_fired(self, step: Step, form: [u8]) -> Bool {
+  if step.stage == lowering_stage {
+    return step.suffix == form and @is_lowering(step, step.suffix)
+  }
+
   if step.stage == exception_stage { return step.suffix == form and @is_swap(step, step.suffix) }
   step.stage < @rules.stages.size
     and is_step_of(step, @rules.stages[step.stage])
     and @rules.stages[step.stage].choice(form, @rules.alphabet) == step.rule
 }
 
-// Whether the step names the exception that applies to this word.
-pub spec fn Stemmer.is_swap(self, step: Step, word: Str) -> Bool {
-  @is_swapped(word)
+// Whether the step names the lowering of this word.
+pub spec fn Stemmer.is_lowering(self, step: Step, word: Str) -> Bool {
+  @is_lowered(word)
+    and step.stage == lowering_stage
+    and step.rule == 0
+    and step.stage_name == "lower case"
+    and step.suffix == word
+    and step.replacement == @spelling(word)
+}
+
+// Whether the step names the exception that applies to this spelling.
+pub spec fn Stemmer.is_swap(self, step: Step, spelling: Str) -> Bool {
+  not @protects(spelling)
     and step.stage == exception_stage
     and step.rule == 0
     and step.stage_name == "exception"
-    and step.suffix == word
-    and step.replacement == @start(word)
+    and step.suffix == spelling
+    and @base_of(spelling) == step.replacement
 }

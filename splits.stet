@@ -154,7 +154,7 @@ fn Stemmer.reversals(self, stemmed: Stemmed) -> List<Cause> {
   claim if @is_swapped(stemmed.word) {
     any cause in result {
       cause.decision is :exception_applied(_)
-        and cause.stem_otherwise == @regular_stem(@rules, stemmed.word)
+        and cause.stem_otherwise == @regular_stem(@rules, @spelling(stemmed.word))
     }
   }
 
@@ -333,13 +333,15 @@ pub spec fn Stemmer.has_true_causes(self, split: Split, words: [Text]) -> Bool {
   }
 }
 
-// Whether the decision was made about the word, and reversing it, with no other change to the
-// table, the exceptions or the protected words, gives the word the stem that the cause names.
+// Whether the decision was made about the word's spelling, and reversing it, with no other change
+// to the table, the exceptions or the protected words, gives the word the cause's stem.
 pub spec fn Stemmer.is_true(self, cause: Cause) -> Bool {
   opaque
 
   Cause { word, stem_otherwise, .. } = cause
+  spelling = @spelling(word)
   start = @start(word)
+  is_kept_from_lowering = @ignore_case and @protects(word) and lower_case(word) != word
   match cause.decision {
     :fired(step) => @is_tried(step, word)
       and @rules.stages[step.stage].choice(@form_at(word, step.stage), @rules.alphabet) == step.rule
@@ -352,25 +354,27 @@ pub spec fn Stemmer.is_true(self, cause: Cause) -> Bool {
       and stem_otherwise == @stem_by(@rules.negating(step.stage, step.rule), word)
     :in_the_way(step) => @is_tried(step, word)
       and stem_otherwise == @stem_by(@rules.without(step.stage, step.rule), word)
-    :protected => @protects(word)
+    :protected if is_kept_from_lowering => stem_otherwise == @stem_by(@rules, lower_case(word))
+    :protected => @protects(spelling)
       and stem_otherwise
-        == if @base_of(word) is some(base) {
+        == if @base_of(spelling) is some(base) {
           @stem_by(@rules, base)
         } else {
-          @rules.unprotected_stem(word)
+          @rules.unprotected_stem(spelling)
         }
-    :too_short => not @protects(word)
-      and @base_of(word) is none
-      and word.char_count() < @rules.min_letters
-      and stem_otherwise == @stem_by(@rules.admitting(word), word)
-    :protected_and_too_short => @protects(word)
-      and @base_of(word) is none
-      and word.char_count() < @rules.min_letters
-      and stem_otherwise == @rules.admitting(word).unprotected_stem(word)
+    :too_short => not @protects(spelling)
+      and @base_of(spelling) is none
+      and spelling.char_count() < @rules.min_letters
+      and stem_otherwise == @stem_by(@rules.admitting(spelling), word)
+    :protected_and_too_short => @protects(spelling)
+      and not is_kept_from_lowering
+      and @base_of(spelling) is none
+      and spelling.char_count() < @rules.min_letters
+      and stem_otherwise == @rules.admitting(spelling).unprotected_stem(spelling)
     :exception_applied(pair) => @is_swapped(word)
-      and pair.form == word
+      and pair.form == spelling
       and pair.base == start
-      and stem_otherwise == @regular_stem(@rules, word)
+      and stem_otherwise == @regular_stem(@rules, spelling)
     :base_protected =>
       @is_swapped(word) and @protects(start) and stem_otherwise == @rules.unprotected_stem(start)
     :base_too_short => @is_swapped(word)
@@ -418,7 +422,7 @@ spec fn Stemmer.names_obstacles(self, causes: [Cause], first: Str, second: Str) 
 }
 
 // Whether the split names every exception whose removal would join two words that it has in
-// different parts. Taking one out changes only its own form's stem.
+// different parts. Taking one out changes only its own form's stem, however that's capitalized.
 pub spec fn Stemmer.names_every_exception(self, split: Split, words: [Text]) -> Bool {
   every form in words {
     every other in words { @names_exception(split.causes, form, other) }
@@ -429,9 +433,11 @@ spec fn Stemmer.names_exception(self, causes: [Cause], form: Str, other: Str) ->
   opaque
 
   stem = @stem_by(@rules, other)
-  @stem_by(@rules, form) == stem or @regular_stem(@rules, form) != stem or any cause in causes {
-    cause.word == form and cause.decision is :exception_applied(_)
-  }
+  @stem_by(@rules, form) == stem
+    or @regular_stem(@rules, @spelling(form)) != stem
+    or any cause in causes {
+      cause.word == form and cause.decision is :exception_applied(_)
+    }
 }
 
 spec fn Cause.blames(self, stage: Int, rule: Int) -> Bool {

@@ -43,6 +43,7 @@ pub type Stemmer {
 }
   claim @indexed.size == @rules.stages.size
   claim every at, indexed in @indexed { identical(indexed.stage, @rules.stages[at]) }
+  claim if @ignore_case { @irregular.is_in_lower_case() }
 
 // A word, its stem, and the steps on the way: any lowering, any exception, and then the rules that
 // fired.
@@ -138,6 +139,8 @@ pub fn Stemmer.stem(self, word: Str) -> Stemmed {
     stem = base
   }
 
+  prove stem == @start(word) and @is_opening(trace, word)
+  proof opening_gives_forms(self, word, trace)
   if @leaves_alone(stem) { return Stemmed { word, stem, trace } }
 
   for at, stage in @indexed {
@@ -182,6 +185,8 @@ pub proof fn form_follows_its_base(stemmer: Stemmer, form: Str, base: Str) {
   claim stemmer.stem(form).stem == stemmer.stem(base).stem
   claim stemmer.stem(form).trace == [exception_step(form, base)] + stemmer.stem(base).trace
 
+  prove stemmer.spelling(form) == form and stemmer.spelling(base) == base
+
   if not stemmer.is_left_alone(form) {
     same_start_same_steps(
       stemmer,
@@ -195,12 +200,60 @@ pub proof fn form_follows_its_base(stemmer: Stemmer, form: Str, base: Str) {
   }
 }
 
-// If two stemmers differ only in the exceptions for other words, a word gets the same stem and
+// If two stemmers differ only in the exceptions for other spellings, a word gets the same stem and
 // trace from both.
 pub proof fn other_exceptions_change_nothing(first: Stemmer, second: Stemmer, word: Str) {
+  require identical(first.rules, second.rules), first.ignore_case == second.ignore_case
+  require first.base_of(first.spelling(word)) == second.base_of(first.spelling(word))
+  require every other: Text { first.protects(other) == second.protects(other) }
+  claim first.stem(word) == second.stem(word)
+
+  if not first.is_left_alone(word) {
+    same_start_same_steps(
+      first,
+      second,
+      word,
+      word,
+      first.stem(word).trace,
+      second.stem(word).trace,
+      first.rules.stages.size,
+    )
+  }
+}
+
+// If case is ignored, a word that isn't protected gets its lower-case spelling's stem, by one step
+// and then that spelling's trace.
+pub proof fn word_follows_its_lower_case(stemmer: Stemmer, word: Str) {
+  spec lower = unicode.lower(word)
+
+  require stemmer.ignore_case, not stemmer.protects(word), lower != word
+
+  claim stemmer.stem(word).stem == stemmer.stem(lower).stem
+  claim stemmer.stem(word).trace == [lowering_step(word, lower)] + stemmer.stem(lower).trace
+
+  prove stemmer.spelling(word) == lower and stemmer.spelling(lower) == lower
+  if not stemmer.is_left_alone(word) {
+    same_start_same_steps(
+      stemmer,
+      stemmer,
+      word,
+      lower,
+      stemmer.stem(word).trace,
+      stemmer.stem(lower).trace,
+      stemmer.rules.stages.size,
+    )
+  }
+}
+
+// If two stemmers differ only in whether they ignore case, a word that's in lower case gets the
+// same stem and trace from both.
+pub proof fn option_changes_no_lower_case_word(first: Stemmer, second: Stemmer, word: Str) {
+  require unicode.lowered(word) == word
   require identical(first.rules, second.rules), first.base_of(word) == second.base_of(word)
   require every other: Text { first.protects(other) == second.protects(other) }
   claim first.stem(word) == second.stem(word)
+
+  prove lower_case(word) == word
 
   if not first.is_left_alone(word) {
     same_start_same_steps(
@@ -218,6 +271,9 @@ pub proof fn other_exceptions_change_nothing(first: Stemmer, second: Stemmer, wo
 // The word's lower-case spelling, if case is ignored and that's different, whether or not the word
 // is protected.
 fn Stemmer.lowering_of(self, word: Str) -> Text? {
+  claim (result is not none) == (@ignore_case and lower_case(word) != word)
+  claim if result is some(lower) { lower == lower_case(word) and not lower.is_empty() }
+
   if not @ignore_case { return none }
   lower = unicode.lower(word)
   if lower == word { none } else { lower }
@@ -242,8 +298,8 @@ fn Stemmer.step(self, stage: Size, rule: Size) -> Step {
   Step { stage, rule, stage_name: @rules.stages[stage].name, suffix, replacement }
 }
 
-// Whether a trace has the word's exception, if one applies, then one step for each of the first
-// `count` stages that chooses a rule for what the earlier steps left of the word, and no others.
+// Whether a trace has the word's lowering and exception, if any, then one step for each of the
+// first `count` stages that chooses a rule for what the earlier steps left, and no others.
 pub spec fn Stemmer.follows_rules(self, word: Str, trace: [Step], count: Int) -> Bool {
   decreases count
 
@@ -261,9 +317,15 @@ pub spec fn Stemmer.follows_rules(self, word: Str, trace: [Step], count: Int) ->
     }
 }
 
-// Whether a trace is just the word's exception, or is empty and no exception applies.
+// Whether a trace is just the word's lowering, if it's lowered, and its exception, if one applies.
 pub spec fn Stemmer.is_opening(self, trace: [Step], word: Str) -> Bool {
-  if @is_swapped(word) { trace.size == 1 and @is_swap(trace[0], word) } else { trace.is_empty() }
+  trace.size == @opening_size(word)
+    and (not @is_lowered(word) or @is_lowering(trace[0], word))
+    and (not @is_swapped(word) or @is_swap(trace[trace.size - 1], @spelling(word)))
+}
+
+pub spec fn Stemmer.opening_size(self, word: Str) -> Int {
+  (if @is_lowered(word) { 1 } else { 0 }) + (if @is_swapped(word) { 1 } else { 0 })
 }
 
 spec fn is_step_of(step: Step, stage: Stage) -> Bool {

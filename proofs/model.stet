@@ -1,18 +1,37 @@
 // Lemmas about the plain definition in model.stet.
 part of stemmer
 
+// Whether the trace gives the right form and step for lowering and for the exceptions.
+spec fn Stemmer.opens_right(self, trace: [Step], word: Str) -> Bool {
+  steps_before(trace, lowering_stage).is_empty()
+    and traces.replayed(word, steps_before(trace, exception_stage)) == @spelling(word)
+    and @is_change(change_among(trace, lowering_stage), lowering_stage, word, @spelling(word))
+    and @is_change(
+      change_among(trace, exception_stage),
+      exception_stage,
+      @spelling(word),
+      @start(word),
+    )
+}
+
+// The steps before the rules take a word to where the rules start.
+proof fn opening_gives_forms(stemmer: Stemmer, word: Str, trace: [Step]) {
+  require stemmer.is_opening(trace, word)
+  claim every step in trace { step.stage < 0 }
+  claim traces.replayed(word, trace) == stemmer.start(word)
+  claim stemmer.opens_right(trace, word)
+
+  lowerings = trace[..if stemmer.is_lowered(word) { 1 } else { 0 }]
+  prove traces.replayed(word, lowerings) == stemmer.spelling(word)
+  prove steps_before(trace, exception_stage) == lowerings
+}
+
 // A trace that follows the rules gives the right form and rule at every stage.
 proof fn trace_gives_forms(stemmer: Stemmer, word: Str, trace: [Step], count: Int) {
   require stemmer.follows_rules(word, trace, count)
   decreases count
   claim every step in trace { step.stage < count }
-  claim steps_before(trace, exception_stage).is_empty()
-  claim stemmer.is_change(
-    change_among(trace, exception_stage),
-    exception_stage,
-    word,
-    stemmer.start(word),
-  )
+  claim stemmer.opens_right(trace, word)
   claim traces.replayed(word, trace) == stemmer.rules.run(stemmer.start(word), 0, count)
   claim every stage in 0..=count {
     traces.replayed(word, steps_before(trace, stage))
@@ -28,11 +47,15 @@ proof fn trace_gives_forms(stemmer: Stemmer, word: Str, trace: [Step], count: In
     )
   }
 
+  if count == 0 { opening_gives_forms(stemmer, word, trace) }
   if count > 0 {
     has_fired = trace.size > 0 and trace[trace.size - 1].stage == count - 1
     earlier = if has_fired { trace[..trace.size - 1] } else { trace }
     trace_gives_forms(stemmer, word, earlier, count - 1)
-    prove every stage in 0..count { steps_before(trace, stage) == steps_before(earlier, stage) }
+    prove every stage in lowering_stage..count {
+      steps_before(trace, stage) == steps_before(earlier, stage)
+    }
+
     prove steps_before(trace, count) == trace
     prove change_among(trace, count - 1)
       == if has_fired and trace[trace.size - 1].suffix != trace[trace.size - 1].replacement {
@@ -43,7 +66,7 @@ proof fn trace_gives_forms(stemmer: Stemmer, word: Str, trace: [Step], count: In
   }
 }
 
-// The rules that fire on a word depend only on the table, and on what the exceptions made of it.
+// The rules that fire on a word depend only on the table, and on the form that they start from.
 proof fn same_start_same_steps(
   first: Stemmer,
   second: Stemmer,
@@ -53,8 +76,8 @@ proof fn same_start_same_steps(
   other_trace: [Step],
   count: Int,
 ) {
-  spec skipped = if first.is_swapped(word) { 1 } else { 0 }
-  spec other_skipped = if second.is_swapped(other) { 1 } else { 0 }
+  spec skipped = first.opening_size(word)
+  spec other_skipped = second.opening_size(other)
 
   require identical(first.rules, second.rules), first.start(word) == second.start(other)
   require first.follows_rules(word, trace, count), second.follows_rules(other, other_trace, count)

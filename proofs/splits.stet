@@ -51,7 +51,7 @@ spec fn Stemmer.is_exception_noted(
   candidates: [Cause],
   reached_from: Map<Text, Set<Text>>,
 ) -> Bool {
-  stem = @regular_stem(@rules, member.word)
+  stem = @regular_stem(@rules, @spelling(member.word))
   stem == member.stem or any cause in candidates {
     cause.word == member.word
       and cause.decision is :exception_applied(_)
