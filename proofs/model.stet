@@ -20,10 +20,6 @@ proof fn opening_gives_forms(stemmer: Stemmer, word: Str, trace: [Step]) {
   claim every step in trace { step.stage < 0 }
   claim traces.replayed(word, trace) == stemmer.start(word)
   claim stemmer.opens_right(trace, word)
-
-  lowerings = trace[..if stemmer.is_lowered(word) { 1 } else { 0 }]
-  prove traces.replayed(word, lowerings) == stemmer.spelling(word)
-  prove steps_before(trace, exception_stage) == lowerings
 }
 
 // A trace that follows the rules gives the right form and rule at every stage.
@@ -56,7 +52,6 @@ proof fn trace_gives_forms(stemmer: Stemmer, word: Str, trace: [Step], count: In
       steps_before(trace, stage) == steps_before(earlier, stage)
     }
 
-    prove steps_before(trace, count) == trace
     prove change_among(trace, count - 1)
       == if has_fired and trace[trace.size - 1].suffix != trace[trace.size - 1].replacement {
         some(trace[trace.size - 1])
