@@ -18,16 +18,16 @@ fn main() {
 }
 ```
 
-Give it one word at a time, in lower case: suffixes and protected words are matched exactly, and nothing is folded or normalized. A stem is a search key, and needn't be a word ("ponies" gives "poni"). The English table is Porter's, and doesn't drop possessives, so "dog's" doesn't get the stem of "dog" (it gives "dog'"). To find one by the other, take off the possessive first. Make a `Stemmer` once and keep it, since making one indexes the rules. demo/main.stet is a longer tour.
+Give it one word at a time, in lower case unless you ask it to [ignore case](#ignoring-case). Suffixes and protected words are matched exactly, and nothing else is folded or normalized. A stem is a search key, and needn't be a word ("ponies" gives "poni"). The English table is Porter's, and doesn't drop possessives, so "dog's" doesn't get the stem of "dog" (it gives "dog'"). To find one by the other, take off the possessive first. Make a `Stemmer` once and keep it, since making one indexes the rules. demo/main.stet is a longer tour.
 
 | Call | What it does |
 |-|-|
 | `stemmer.english()` | Returns Porter's rules for English (1980, with his later changes), as a `RuleTable` that you can edit. Words of one or two letters are left alone. |
-| `Stemmer(table, protected)` | Makes a stemmer. Protecting "news" doesn't protect other words that pass through that form. |
+| `Stemmer(table, protected, ignore_case)` | Makes a stemmer. Protecting "news" doesn't protect other words that pass through that form. |
 | `stemmer.english_exceptions()` | Returns over 200 English irregular verb forms and plurals, as a list of `Exception`s that you can edit. They're only used if you pass them in. |
-| `Stemmer.with_exceptions(table, exceptions, protected)` | Makes a stemmer that also has exceptions. It fails with `BadException` if a pair is at fault. `.exceptions()` and `.base_of(form)` read them back. |
+| `Stemmer.with_exceptions(table, exceptions, protected, ignore_case)` | Makes a stemmer that also has exceptions. It fails with `BadException` if a pair is at fault. `.exceptions()` and `.base_of(form)` read them back. |
 | `.stem(word)` | Returns the `word`, its `stem` and its `trace`. |
-| `stemmer.replay(word, trace)` | Applies a trace, with no table. It checks no conditions. It fails with `TraceMismatch` at the first step that doesn't fit: one whose suffix isn't there, an exception whose form isn't the whole word, or one that would leave no letters, even if a later step would add some. |
+| `stemmer.replay(word, trace)` | Applies a trace, with no table. It checks no conditions. It fails with `TraceMismatch` at the first step that doesn't fit: one whose suffix isn't there, an exception or a lowering that isn't of the whole word, or one that would leave no letters, even if a later step would add some. |
 | `.merges(words)` | Says which of the words each rule merges. |
 | `.audit(groups)` | Says which groups were split or wrongly merged, and by which rules. |
 
@@ -67,7 +67,7 @@ A condition is about the letters that remain before the suffix.
 A letter is a Unicode character. A table's `alphabet` says which are vowels, as in `Alphabet { vowels: "aeiouáéíóú", semivowels: "" }`, and the rest are consonants. By default the vowels are a, e, i, o and u, and y is a semivowel, which is a vowel only after a consonant. A table's `min_letters` leaves shorter words alone.
 
 ## Exceptions
-No suffix rule takes "ran" to "run" without also catching "veteran". An `Exception` is a form and its base, and the form gets exactly the stem that its base gets, even if the base is protected or too short. A form is matched exactly, against the whole word as given, at any length. A protected form stays untouched.
+No suffix rule takes "ran" to "run" without also catching "veteran". An `Exception` is a form and its base, and the form gets exactly the stem that its base gets, even if the base is protected or too short. A form is matched exactly, against the whole word as given (or as lowered, if case is ignored), at any length. A protected form stays untouched.
 
 The English list has the common irregular verbs and plurals, and with the English table each pair changes its form's stem. **It leaves out forms that are commonly another word too,** such as "left", "saw", "found", "thought", "leaves" and "lives". Add those if your documents only use them one way.
 
@@ -103,6 +103,34 @@ A repeated pair counts once. A list is refused if a pair is at fault, whatever i
 | `:empty` | Its form or its base is empty. |
 | `:different_base` | An earlier pair gives its form a different base. To change a base, take the old pair out first. |
 | `:base_is_a_form` | Its base is the form of any pair, itself included. Use that pair's base. |
+| `:not_lower_case` | The stemmer is to ignore case, and its form or its base isn't in lower case. |
+
+## Ignoring case
+Words from running text come with capitals. With `ignore_case: true`, a word gets the stem that its lower-case spelling gets. It's off by default.
+```stet
+import text/stemmer { Stemmer }
+
+fn main() {
+  english = Stemmer(stemmer.english(), protected: ["news", "AIDS"], ignore_case: true)
+  for word in ["CATS", "News", "AIDS", "Aids"] { Console.print("{english.stem(word)}") }
+
+  pairs = stemmer.english_exceptions()
+  irregular = Stemmer.with_exceptions(stemmer.english(), pairs, ignore_case: true)
+  Console.print("{irregular.stem("Ran")}")
+}
+```
+```text
+CATS -> cat (lower case: CATS to cats; plural: drop -s)
+News -> news (lower case: News to news)
+AIDS -> AIDS
+Aids -> aid (lower case: Aids to aids; plural: drop -s)
+Ran -> run (lower case: Ran to ran; exception: ran to run)
+```
+The spelling is Unicode's default one, for no particular language, so "ΟΔΟΣ" gives "οδος", and "MASS" and "Maß" stay apart. The table is used as it's written, so write its suffixes in lower case. Exceptions have to be in lower case.
+
+**A protected word still comes back untouched, capitals and all,** so a search for "aids" won't find "AIDS" above. To protect a word however it's written, list it in lower case, like "news".
+
+If lowering changes a word, its trace is one step for that, and then its lower-case spelling's trace. `step.is_lowering()` tells that step from others. Its `suffix` is the word, its `replacement` is the spelling, its `stage` is -2 and its `rule` is 0. Results and reports show each word as you gave it, so "Cat" and "cat" are two words.
 
 ## Reports
 ```stet
@@ -136,17 +164,18 @@ Both reports are also plain data, whose fields are described in merges.stet, aud
 - A rule is **in the way** (`:in_the_way`) if its suffix kept a shorter one from being tried, whether it fired, was refused or changes nothing. To reverse that is to take the rule out of the table. With the plural table above, "movie" and "movies" give `movies would stem to movie, but a rule was in the way (plural: -ies to -y)`. If the rule is already a cause for that word and stem, as one that fired or refused, it isn't listed again.
 - A word that's left alone is `:protected` if unprotecting it is enough, and `:too_short` if lowering `min_letters` is enough. If it takes both, that's one cause, `:protected_and_too_short`, as in `ay would stem to ai, but it's protected and too short`.
 - The **exceptions** act like a stage before the first, and a report names one wherever it would name a rule. They come before the rules, in their list's order. As a cause, an exception is `:exception_applied`, as in `found would stem to found, but an exception applied (found to find)`, and to reverse it is to take that pair out. What the rules did to a base are causes for its form, and a base that's left alone is `:base_protected`, `:base_too_short` or `:base_protected_and_too_short`. A protected form is just `:protected`, with the stem that its exception would give it.
+- **Lowering** acts like a stage before the exceptions, and a report names its steps wherever it would name a rule. They come first, by the code points of their words. It's never a cause. A lowered word has its lower-case spelling's causes, so `News would stem to new, but it's protected` is about protecting "news". A protected word with capitals is just `:protected`, with the stem that its lower-case spelling gets.
 
-On one core, English takes about 0.4 s for a million words, and an audit of a million takes about 10 s and 1 GB. Exceptions are looked up by hash, so 100,000 of them add little to that. Three things cost more:
+On one core, English takes about 0.4 s for a million words, and an audit of a million takes about 10 s and 1 GB. Exceptions are looked up by hash, so 100,000 of them add little to that. Ignoring case adds about a fifth to stemming and a half to an audit, if one word in five has capitals. Three things cost more:
 - **A stage with thousands of rules.** A word is tried against each rule that ends in its last byte, so with 50,000 rules a million words can take a minute.
-- **Printing all of `merges`,** if many rules or exceptions make one merge, since each shows all of its words.
+- **Printing all of `merges`,** if many rules, exceptions or lowerings make one merge, since each shows all of its words.
 - **Auditing thousands of words with one stem,** if they all share a group and each has others of its own. They're compared pair by pair, which takes about 8 s for 64,000.
 
 ## What's proved
-These hold for every table, alphabet, list of exceptions and word, in any call that returns. The claims compare the code with plain definitions, which are in model.stet and at the ends of the other files.
+These hold for every table, alphabet, list of exceptions and word, whether or not case is ignored, in any call that returns. The claims compare the code with plain definitions, which are in model.stet and at the ends of the other files.
 
 **Stemming**
-- At most one rule fires in each stage. It's the first that has the longest matching suffix, whose condition holds, and that leaves some letters. If there's such a rule, it does fire, unless the word is protected or too short. For a form that isn't protected, all of that is said of its base. The trace lists exactly those rules, after any exception.
+- At most one rule fires in each stage. It's the first that has the longest matching suffix, whose condition holds, and that leaves some letters. If there's such a rule, it does fire, unless the word is protected or too short. For a lowered word, all of that is said of its lower-case spelling, and for a form that isn't protected, of its base. The trace lists exactly those rules, after any lowering and exception.
 - Each condition means what its row above says, whatever a letter's size in bytes.
 - A protected word comes back untouched, with an empty trace.
 - A word that isn't empty never gets an empty stem, and no replay of any trace turns it into nothing.
@@ -155,26 +184,32 @@ These hold for every table, alphabet, list of exceptions and word, in any call t
 **Exceptions**
 - A list is refused just when a pair is at fault, and the failure has the first such pair, its position and its first reason. Otherwise the stemmer has each of the pairs, and no others.
 - A form that isn't protected gets exactly its base's stem. Its trace is its exception, and then its base's trace.
-- An exception changes no stem or trace but its own form's.
+- An exception changes no stem or trace but those of its own form, and of words that are lowered to it.
+
+**Ignoring case**
+- A word that isn't protected gets exactly its lower-case spelling's stem. If that spelling differs, the word's trace is its lowering, and then that spelling's trace.
+- A word that's already in lower case gets the same stem and trace with the option on as with it off.
+- With the option off, no word is lowered, and no pair is refused for its case.
 
 **Splits**
 - An audit reports a group as split exactly when two of its words get different stems. The split has one part for each stem, with just the words that get it.
-- Every cause is true. It's about a word of that group, and names a stem that the word doesn't get now. The word does get that stem if the rule that fired or refused has its condition negated, if the rule that's in the way is taken out, if the protected word is unprotected, or if the minimum is lowered to the short word's length, with no other change. A cause that says "protected and too short" is about a word that's both, and takes both of those changes. The same goes for a cause about a form's base, and for an exception, if it's taken out.
+- Every cause is true. It's about a word of that group, and names a stem that the word doesn't get now. The word does get that stem if the rule that fired or refused has its condition negated, if the rule that's in the way is taken out, if the protected word is unprotected, or if the minimum is lowered to the short word's length, with no other change. A cause that says "protected and too short" is about a word that's both, and takes both of those changes. The same goes for a cause about a form's base, and for an exception, if it's taken out. For a lowered word, it's the lower-case spelling that's protected or too short. No cause names a lowering.
 - If taking out one rule or one exception would join two words in different parts, the split names it as a cause for one of them.
 
 **Merges**
 - Any two words that share a stem but no group are in different branches of a wrong merge. Every word that's listed has such a partner there, and the merge's `groups` are just those words' groups.
 - `merges` lists every two words that share a stem, under each rule of the merge that joins them, and lists no other words.
-- In both reports, a merge's forms and stem are its words' own. Each branch names the rule or exception that changed its words in the stage where they came together for good.
+- In both reports, a merge's forms and stem are its words' own. Each branch names the rule, exception or lowering that changed its words in the stage where they came together for good.
 
 No index is out of range and no lookup fails, with one that's only checked as it runs: a report finds each exception's place in the list, to sort by it. A call can still run out of memory, or of stack if conditions are nested many thousands deep. `Rule.apply`, if you call it yourself, checks as it runs that the word has the suffix.
 
 ## What's only tested
 - **That the English table is Porter's.** The tests compare 458 words with SQLite's Porter stemmer, and check 27 traces. Another test makes over 500 small slips in the table, to each rule and each part of a condition, and one of those words has to notice each. SQLite differs on the whole words "ies", "sses" and "eed", where the table follows Porter.
 - **The English exceptions:** that the list is accepted, that each pair changes its form's stem, and that it merges no two of its bases. Which forms are commonly another word is a matter of judgment.
-- **Which of the true causes a split lists,** beyond those above: that it has each decision whose reversal would help to join two parts, and no others, and that a rule is only "in the way" if it hid a shorter one.
+- **That the lower-case spelling is Unicode's.** The proofs take it to be whatever Stet's `unicode.lower` gives.
+- **Which of the true causes a split lists,** beyond those above: that it has each decision whose reversal would help to join two parts, and no others, that a lowered word has all of its spelling's, and that a rule is only "in the way" if it hid a shorter one.
 - **The rules that a part lists,** the order of the reports' entries, that a repeated word counts once, and what `.exceptions()` returns.
-- That the reports' time and memory go by the number of words, for several shapes of table and ways of grouping, and with 100,000 exceptions.
-- The default alphabet and `min_letters`, `is_clean`, and the wording of the reports.
+- That the reports' time and memory go by the number of words, for several shapes of table and ways of grouping, with 100,000 exceptions, and with 32,768 spellings of one word.
+- The default alphabet and `min_letters`, that case matters by default, `is_clean`, and the wording of the reports.
 
-The reports are also compared with slow, plain models, on generated tables of up to six stages and eight rules in each, with every kind of condition, up to ten exceptions, and letters of one to four bytes.
+The reports are also compared with slow, plain models, on generated tables of up to six stages and eight rules in each, with every kind of condition, up to ten exceptions, and letters of one to four bytes, with case ignored and not.

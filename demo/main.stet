@@ -1,9 +1,9 @@
 // A tour of the package: a small search, a table of your own, and the two reports.
 import stemmer { Rule, RuleTable, Stage, Stemmer }
 
-// Splitting text into words and lowering their case are up to the caller.
+// Splitting text into words is up to the caller.
 fn stems(english: Stemmer, text: Str) -> Set<Text> {
-  Set.of(text.lower_ascii().words().map(word => english.stem(word).stem))
+  Set.of(text.words().map(word => english.stem(word).stem))
 }
 
 fn search(english: Stemmer, query: Str) {
@@ -27,7 +27,7 @@ fn plurals() -> RuleTable {
 }
 
 fn main() {
-  english = Stemmer(stemmer.english(), protected: ["news"])
+  english = Stemmer(stemmer.english(), protected: ["news"], ignore_case: true)
 
   Console.print("# Searching")
   search(english, "connections")
