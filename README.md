@@ -172,10 +172,12 @@ On one core, English takes about 0.4 s for a million words, and an audit of a mi
 - **Auditing thousands of words with one stem,** if they all share a group and each has others of its own. They're compared pair by pair, which takes about 8 s for 64,000.
 
 ## What's proved
-These hold for every table, alphabet, list of exceptions and word, whether or not case is ignored, in any call that returns. The claims compare the code with plain definitions, which are in model.stet and at the ends of the other files.
+These hold for every table, alphabet, list of exceptions and word, in any call that returns. Unless a rule says otherwise, it holds whether or not case is ignored. The claims compare the code with plain definitions, which are in model.stet and at the ends of the other files.
 
 **Stemming**
-- At most one rule fires in each stage. It's the first that has the longest matching suffix, whose condition holds, and that leaves some letters. If there's such a rule, it does fire, unless the word is protected or too short. For a lowered word, all of that is said of its lower-case spelling, and for a form that isn't protected, of its base. The trace lists exactly those rules, after any lowering and exception.
+- A word is lowered if case is ignored, then replaced by its base if it's a form, and then goes through the stages unless it's too short. If the word, its lowered spelling or its base is protected, it stops there.
+- At most one rule fires in each stage, and only the rules with the longest matching suffix are tried. The one that fires is the first of those whose condition holds and that leaves some letters. If there's none, no rule fires, even if one with a shorter suffix could.
+- The trace lists exactly the rules that fired, after any lowering and exception.
 - Each condition means what its row above says, whatever a letter's size in bytes.
 - A protected word comes back untouched, with an empty trace.
 - A word that isn't empty never gets an empty stem, and no replay of any trace turns it into nothing.
@@ -187,21 +189,25 @@ These hold for every table, alphabet, list of exceptions and word, whether or no
 - An exception changes no stem or trace but those of its own form, and of words that are lowered to it.
 
 **Ignoring case**
-- A word that isn't protected gets exactly its lower-case spelling's stem. If that spelling differs, the word's trace is its lowering, and then that spelling's trace.
+- With the option on, a word that isn't protected gets exactly its lower-case spelling's stem. If that spelling differs, the word's trace is its lowering, and then that spelling's trace.
 - A word that's already in lower case gets the same stem and trace with the option on as with it off.
 - With the option off, no word is lowered, and no pair is refused for its case.
 
 **Splits**
 - An audit reports a group as split exactly when two of its words get different stems. The split has one part for each stem, with just the words that get it.
-- Every cause is true. It's about a word of that group, and names a stem that the word doesn't get now. The word does get that stem if the rule that fired or refused has its condition negated, if the rule that's in the way is taken out, if the protected word is unprotected, or if the minimum is lowered to the short word's length, with no other change. A cause that says "protected and too short" is about a word that's both, and takes both of those changes. The same goes for a cause about a form's base, and for an exception, if it's taken out. For a lowered word, it's the lower-case spelling that's protected or too short. No cause names a lowering.
+- Every cause is true. It names a word of that group, and a stem that the word doesn't get now, but would after just this change:
+  - If a rule fired or refused, negate its condition.
+  - If a rule was in the way or an exception applied, take it out.
+  - If the word or its base is protected, unprotect it. If it's too short, reduce `min_letters` to its length. If the cause says both, do both. For a lowered word, that means its lower-case spelling.
+- Lowering is never a cause.
 - If taking out one rule or one exception would join two words in different parts, the split names it as a cause for one of them.
 
 **Merges**
 - Any two words that share a stem but no group are in different branches of a wrong merge. Every word that's listed has such a partner there, and the merge's `groups` are just those words' groups.
 - `merges` lists every two words that share a stem, under each rule of the merge that joins them, and lists no other words.
-- In both reports, a merge's forms and stem are its words' own. Each branch names the rule, exception or lowering that changed its words in the stage where they came together for good.
+- In both reports, a merge's forms and stem are its words' own. Each branch names the rule, exception or lowering that changed its words in the stage where they came together for good, or none if that stage didn't change them.
 
-No index is out of range and no lookup fails, with one that's only checked as it runs: a report finds each exception's place in the list, to sort by it. A call can still run out of memory, or of stack if conditions are nested many thousands deep. `Rule.apply`, if you call it yourself, checks as it runs that the word has the suffix.
+No index is out of range and no lookup fails, except that two things are only checked as they run, and panic if they're false. One is that an exception that a report names is in the list. The other is that a word has the rule's suffix, if you call `Rule.apply` yourself. A call can also run out of memory, or of stack if conditions are nested many thousands deep.
 
 ## What's only tested
 - **That the English table is Porter's.** The tests compare 458 words with SQLite's Porter stemmer, and check 27 traces. Another test makes over 500 small slips in the table, to each rule and each part of a condition, and one of those words has to notice each. SQLite differs on the whole words "ies", "sses" and "eed", where the table follows Porter.
