@@ -39,6 +39,24 @@ test "irregular verbs and plurals stay with their regular forms" {
   expect "{audit}" == "No group was split or wrongly merged."
 }
 
+test "regular forms that the table misses find their bases, and no other word" {
+  audit = irregular().audit([
+    ["try", "tries", "tried", "trying"],
+    ["cry", "cries", "cried"],
+    ["spy", "spies", "spied"],
+    ["sky", "skies"],
+    ["ski", "skis"],
+    ["half", "halves"],
+    ["shelf", "shelves"],
+    ["add", "adds", "added", "adding"],
+    ["ad", "ads"],
+  ])
+
+  expect "{audit}" == "No group was split or wrongly merged."
+  expect "{irregular().stem("tried")}" == "tried -> try (exception: tried to try)"
+  expect Stemmer(stemmer.english()).stem("tried").stem == "tri"
+}
+
 test "the list merges no two of its bases" {
   by_base = english_exceptions().group_by(pair => pair.base)
   groups = by_base.map((base, pairs) => [base] + pairs.map(pair => pair.form))
