@@ -5,6 +5,10 @@
   gives every word the stem of its lower-case spelling, but SPEC.md and rule 3 say that a protected
   word comes back untouched. Rule 3 is kept, so "AIDS" gives "AIDS", while "Aids" and "aids" give
   "aid". Protecting "aids" instead gives all three the stem "aids".
+- Should the English exceptions have more regular forms? These still miss their bases, as "added"
+  and "shelves" do without the list: "stuffed", "erred", "purred", "ebbed", "egged" and their -ing
+  forms, "freed", "vies", "vied", "vying", "dwarves", "sheaves" and "wharves". The ticket lets no
+  stem change but those of the forms that it names, so they're left out.
 
 ## Rules that must always hold
 All of these hold with exceptions too. The exceptions act like a stage before the first one, and a
