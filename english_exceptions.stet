@@ -5,7 +5,8 @@ part of stemmer
 // caller can add pairs or take them out.
 //
 // It leaves out a form that's commonly another word too, such as "left", "saw", "found", "rose",
-// "leaves" or "lives", and one that gets its base's stem from the English table anyway.
+// "leaves" or "lives", and one that gets its base's stem from the English table anyway. It takes
+// "analyses", "calves", "halves" and "shelves" as plurals, though they can be verbs.
 pub fn english_exceptions() -> List<Exception> {
   var pairs = List<Exception>()
   for line in irregular_verbs.lines() + irregular_plurals.lines() {
@@ -17,9 +18,10 @@ pub fn english_exceptions() -> List<Exception> {
   pairs
 }
 
-// Each line is a base, and then its forms. A few, such as "dies" and "goes", are regular, but the
+// Each line is a base, and then its forms. Some, such as "tried" and "goes", are regular, but the
 // table doesn't give them their base's stem.
 const irregular_verbs: Str = """
+  add added adding
   arise arose arisen
   awake awoke awoken
   be am is are was were been
@@ -40,6 +42,7 @@ const irregular_verbs: Str = """
   cling clung
   come came
   creep crept
+  cry cries cried
   deal dealt
   die dies died dying
   dig dug
@@ -48,6 +51,7 @@ const irregular_verbs: Str = """
   dream dreamt
   drink drank
   drive drove driven
+  dry dries dried
   dwell dwelt
   eat ate eaten
   fall fallen
@@ -60,6 +64,7 @@ const irregular_verbs: Str = """
   forget forgot forgotten
   forgive forgave forgiven
   freeze froze frozen
+  fry fries fried
   get got gotten
   give gave given
   go goes went gone
@@ -89,7 +94,9 @@ const irregular_verbs: Str = """
   overtake overtook overtaken
   overthrow overthrew overthrown
   pay paid
+  ply plies plied
   prove proven
+  pry pries pried
   rebuild rebuilt
   repay repaid
   rewrite rewrote rewritten
@@ -107,6 +114,7 @@ const irregular_verbs: Str = """
   shine shone
   show shown
   shrink shrank shrunk
+  shy shies shied
   sing sang sung
   sink sank sunk
   sit sat
@@ -120,6 +128,7 @@ const irregular_verbs: Str = """
   spill spilt
   spin spun
   spring sprang sprung
+  spy spies spied
   stand stood
   steal stolen
   stick stuck
@@ -140,6 +149,7 @@ const irregular_verbs: Str = """
   throw threw thrown
   tie ties tied tying
   tread trod trodden
+  try tries tried
   undergo underwent undergone
   understand understood
   undertake undertook undertaken
@@ -180,6 +190,7 @@ const irregular_plurals: Str = """
   genus genera
   goose geese
   grandchild grandchildren
+  half halves
   hoof hooves
   housewife housewives
   hypothesis hypotheses
@@ -204,6 +215,8 @@ const irregular_plurals: Str = """
   salesman salesmen
   scarf scarves
   self selves
+  shelf shelves
+  sky skies
   spectrum spectra
   spokesman spokesmen
   stimulus stimuli

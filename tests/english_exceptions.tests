@@ -71,6 +71,19 @@ test "a form that's commonly another word too is left out" {
   }
 }
 
+test "a plural that can be a verb too is taken as the plural" {
+  (form, noun, verb) = each(
+    ("analyses", "analysis", "analyse"),
+    ("calves", "calf", "calve"),
+    ("halves", "half", "halve"),
+    ("shelves", "shelf", "shelve"),
+  )
+
+  english = irregular()
+  expect english.stem(form).stem == english.stem(noun).stem
+  expect english.stem(form).stem != english.stem(verb).stem
+}
+
 // This is the example in README.md.
 test "a split is mended by adding a pair to the list" {
   groups: List<List<Text>> = [["run", "ran"], ["person", "persons", "people"]]
