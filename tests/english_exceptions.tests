@@ -57,6 +57,23 @@ test "regular forms that the table misses find their bases, and no other word" {
   expect Stemmer(stemmer.english()).stem("tried").stem == "tri"
 }
 
+test "womens finds women" {
+  english = irregular()
+  audit = english.audit([
+    ["man", "men", "mens"],
+    ["woman", "women", "womens"],
+    ["child", "children", "childrens"],
+    ["gentleman", "gentlemen", "gentlemens"],
+  ])
+
+  expect "{audit}" == "No group was split or wrongly merged."
+  expect english.stem("omens").stem == "omen" and english.stem("analyses").stem == "analysi"
+
+  any_case = Stemmer.with_exceptions(stemmer.english(), english_exceptions(), ignore_case: true)
+  expect "{any_case.stem("Womens")}"
+    == "Womens -> woman (lower case: Womens to womens; exception: womens to woman)"
+}
+
 test "the list merges no two of its bases" {
   by_base = english_exceptions().group_by(pair => pair.base)
   groups = by_base.map((base, pairs) => [base] + pairs.map(pair => pair.form))
