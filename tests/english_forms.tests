@@ -80,3 +80,24 @@ test "each base in the list finds its -s and -ing forms too" {
   bases = english_exceptions().map(pair => pair.base).filter(base => not base.ends_with("s"))
   expect missed(bases, with_s) + missed(bases, with_ing) == []
 }
+
+// These come from the list, so that a plural that's added to it is tried too.
+fn plurals_of_people() -> List<Text> {
+  english_exceptions()
+    .map(pair => pair.form)
+    .filter(form => form.ends_with("men") or form.ends_with("children"))
+}
+
+test "each plural in -men or -children finds its possessive that's typed with no apostrophe" {
+  expect plurals_of_people().size >= 12
+  expect missed(plurals_of_people(), with_s) == []
+}
+
+test "the exceptions leave a possessive with an apostrophe to the table" {
+  regular = Stemmer(stemmer.english())
+  english = Stemmer.with_exceptions(stemmer.english(), english_exceptions())
+  ending = each("'s", "s'", "’s")
+  for plural in plurals_of_people() {
+    expect english.stem(plural + ending) == regular.stem(plural + ending)
+  }
+}
