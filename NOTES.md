@@ -7,8 +7,10 @@
   "aid". Protecting "aids" instead gives all three the stem "aids".
 - Should the English exceptions have more regular forms? These still miss their bases, as "added"
   and "shelves" do without the list: "stuffed", "erred", "purred", "ebbed", "egged" and their -ing
-  forms, "freed", "vies", "vied", "vying", "dwarves", "sheaves" and "wharves". The ticket lets no
-  stem change but those of the forms that it names, so they're left out.
+  forms, "freed", "vies", "vied", "vying", "dwarves", "sheaves" and "wharves". The list also parts
+  "criterias" from "criteria", and likewise any other form with an -s added, but for the plurals in
+  -men and -children. The ticket lets no stem change but those of the forms that it names, so these
+  are left out.
 
 ## Rules that must always hold
 All of these hold with exceptions too. The exceptions act like a stage before the first one, and a
@@ -47,6 +49,8 @@ acts like a stage before the exceptions, and a word that's lowered to a form cou
 - The English table counts capital vowels as vowels, so "Agreed" gives "Agre". Its suffixes are in
   lower case, so "CONNECTIONS" is left alone unless case is ignored. Accented letters, digits and
   apostrophes are consonants.
+- "womens" and its like are pairs of their own in the English exceptions, so protecting "women" or
+  taking its pair out doesn't change the stem of "womens".
 - The empty word is its own stem. Only a table with `min_letters: 0` can add to it.
 - A suffix may be the whole word, as in "went" to "go". It may also be empty, and then matches when
   no other does.

@@ -69,7 +69,7 @@ A letter is a Unicode character. A table's `alphabet` says which are vowels, as 
 ## Exceptions
 No suffix rule takes "ran" to "run" without also catching "veteran". An `Exception` is a form and its base, and the form gets exactly the stem that its base gets, even if the base is protected or too short. A form is matched exactly, against the whole word as given (or as lowered, if case is ignored), at any length. A protected form stays untouched.
 
-The English list has the common irregular verbs and plurals, and some regular forms that the table misses, such as "tried", "skies" and "added". With the English table, each pair changes its form's stem. **It leaves out forms that are commonly another word too,** such as "left", "saw", "found", "thought", "leaves" and "lives". Add those if your documents only use them one way.
+The English list has the common irregular verbs and plurals, and some regular forms that the table misses, such as "tried", "skies" and "added". Each plural in -men or -children also has a pair with an -s added, since people type "womens" for "women's". With the English table, each pair changes its form's stem. **It leaves out forms that are commonly another word too,** such as "left", "saw", "found", "thought", "leaves" and "lives". Add those if your documents only use them one way.
 
 A few of its plurals can be verbs too, such as "analyses", "calves", "halves" and "shelves". **The list takes such a form as the plural, which parts it from the verb,** so "shelves" finds "shelf", and not "shelve" or "shelved". Take its pair out if your documents mean the verb.
 
@@ -213,7 +213,7 @@ No index is out of range and no lookup fails, except that two things are only ch
 
 ## What's only tested
 - **That the English table is Porter's.** The tests compare 458 words with SQLite's Porter stemmer, and check 27 traces. Another test makes over 500 small slips in the table, to each rule and each part of a condition, and one of those words has to notice each. SQLite differs on the whole words "ies", "sses" and "eed", where the table follows Porter.
-- **The English exceptions:** that the list is accepted, that each pair changes its form's stem, and that it merges no two of its bases. Other tests spell the regular forms of its bases and of some 60 sample words, and expect each to find its word, but for a few known misses such as "stuffed" and "freed". Which forms are commonly another word is a matter of judgment.
+- **The English exceptions:** that the list is accepted, that each pair changes its form's stem, that it merges no two of its bases, and that "womens" and its like find their plurals. Other tests spell the regular forms of its bases and of some 60 sample words, and expect each to find its word, but for a few known misses such as "stuffed" and "freed". Which forms are commonly another word is a matter of judgment.
 - **That the lower-case spelling is Unicode's.** The proofs take it to be whatever Stet's `unicode.lower` gives.
 - **Which of the true causes a split lists,** beyond those above: that it has each decision whose reversal would help to join two parts, and no others, that a lowered word has all of its spelling's, and that a rule is only "in the way" if it hid a shorter one.
 - **The rules that a part lists,** the order of the reports' entries, that a repeated word counts once, and what `.exceptions()` returns.

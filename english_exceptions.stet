@@ -167,29 +167,31 @@ const irregular_verbs: Str = """
   write wrote written
   """
 
+// A form such as "womens" is a possessive that's typed with no apostrophe. Without its own pair, it
+// would stay at "women" while "women" moves to "woman".
 const irregular_plurals: Str = """
   alumnus alumni
   analysis analyses
   appendix appendices
   bacterium bacteria
-  businessman businessmen
+  businessman businessmen businessmens
   cactus cacti
   calf calves
-  chairman chairmen
-  child children
+  chairman chairmen chairmens
+  child children childrens
   corpus corpora
   crisis crises
   criterion criteria
   curriculum curricula
   elf elves
-  fireman firemen
-  fisherman fishermen
+  fireman firemen firemens
+  fisherman fishermen fishermens
   foot feet
   fungus fungi
-  gentleman gentlemen
+  gentleman gentlemen gentlemens
   genus genera
   goose geese
-  grandchild grandchildren
+  grandchild grandchildren grandchildrens
   half halves
   hoof hooves
   housewife housewives
@@ -199,7 +201,7 @@ const irregular_plurals: Str = """
   loaf loaves
   locus loci
   louse lice
-  man men
+  man men mens
   matrix matrices
   memorandum memoranda
   midwife midwives
@@ -210,15 +212,15 @@ const irregular_plurals: Str = """
   ox oxen
   parenthesis parentheses
   phenomenon phenomena
-  policeman policemen
+  policeman policemen policemens
   radius radii
-  salesman salesmen
+  salesman salesmen salesmens
   scarf scarves
   self selves
   shelf shelves
   sky skies
   spectrum spectra
-  spokesman spokesmen
+  spokesman spokesmen spokesmens
   stimulus stimuli
   stratum strata
   syllabus syllabi
@@ -230,5 +232,5 @@ const irregular_plurals: Str = """
   vortex vortices
   wife wives
   wolf wolves
-  woman women
+  woman women womens
   """
