@@ -42,6 +42,7 @@ acts like a stage before the exceptions, and a word that's lowered to a form cou
     "it's protected" and "it's too short" are said of that spelling.
 15. Unless the caller asks to ignore case, nothing is lowered or refused for its case, and the option
     costs no time.
+16. Different words never print as the same text, and no word puts a line break into a report.
 
 ## Other rules
 - Before -ed or -ing, the English table doesn't undouble "yy", capitals, accented letters or digits,
@@ -56,6 +57,8 @@ acts like a stage before the exceptions, and a word that's lowered to a form cou
   no other does.
 - A rule that changes nothing, such as -ss to -ss, is in the trace, but isn't listed as a rule that
   merged words or led to a stem.
+- A control character is one in Unicode's category Cc. So a word isn't quoted for a zero-width space
+  or a mark that changes the direction of text, and nor for a backslash alone.
 - A word that's repeated in a list or a group counts once.
 - A split's causes are in the order of its group's words, and then of the table, with a word's
   exception first. A rule that's a cause twice for one word, with different stems, is listed as

@@ -173,6 +173,19 @@ On one core, English takes about 0.4 s for a million words, and an audit of a mi
 - **Printing all of `merges`,** if many rules, exceptions or lowerings make one merge, since each shows all of its words.
 - **Auditing thousands of words with one stem,** if they all share a group and each has others of its own. They're compared pair by pair, which takes about 8 s for 64,000.
 
+## Printed words
+Results, steps, exceptions and reports print a word, form, base or stem in double quotes if it's empty, or has a comma, a double quote, Unicode white space, a control character or a byte-order mark. A refusal always quotes its pair. The data has no quotes.
+```text
+Group 0 was split:
+  "cats, dogs" -> "cats, dog" (plural: drop -s)
+  "cats " -> "cats "
+  cats -> cat (plural: drop -s)
+  No single rule is to blame.
+```
+Inside the quotes, `\"`, `\\`, `\n`, `\r` and `\t` stand for those five characters. Any other control character, any other white space but the plain space, and a byte-order mark are written by code point, as in `\u{a0}` and `\u{0}`.
+
+Other words print as they are, so two can still look alike, as "café" does with and without a combining accent. A rule's stage name, suffix and replacement are never quoted. A `Merge`, a `Branch` or a `Part` that you print by itself is shown field by field, as Stet shows any record.
+
 ## What's proved
 These hold for every table, alphabet, list of exceptions and word, in any call that returns. Unless a rule says otherwise, it holds whether or not case is ignored. The claims compare the code with plain definitions, which are in model.stet and at the ends of the other files.
 
@@ -218,6 +231,7 @@ No index is out of range and no lookup fails, except that two things are only ch
 - **Which of the true causes a split lists,** beyond those above: that it has each decision whose reversal would help to join two parts, and no others, that a lowered word has all of its spelling's, and that a rule is only "in the way" if it hid a shorter one.
 - **The rules that a part lists,** the order of the reports' entries, that a repeated word counts once, and what `.exceptions()` returns.
 - That the reports' time and memory go by the number of words, for several shapes of table and ways of grouping, with 100,000 exceptions, and with 32,768 spellings of one word.
+- **That every printout quotes its words.** Generated words with awkward characters are read back from results, steps, exceptions, refusals and reports. Which characters are quoted, and how each is written, is checked for all of Unicode.
 - The default alphabet and `min_letters`, that case matters by default, `is_clean`, and the wording of the reports.
 
 The reports are also compared with slow, plain models, on generated tables of up to six stages and eight rules in each, with every kind of condition, up to ten exceptions, and letters of one to four bytes, with case ignored and not.

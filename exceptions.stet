@@ -2,11 +2,13 @@
 
 import unicode
 
+import ./quoting { printed, quoted }
+
 // The form, such as "ran", gets the stem that its base, such as "run", gets.
 pub data Exception { form: Text, base: Text }
 
 Exception is Shown {
-  fn text(self) -> Text { "{@form} to {@base}" }
+  fn text(self) -> Text { "{printed(@form)} to {printed(@base)}" }
 }
 
 // Why a pair is refused. If several apply, it's the first of them.
@@ -28,7 +30,7 @@ BadException is Shown {
       :not_lower_case => "its form or its base isn't in lower case"
     }
 
-    "exception {@position} (\"{@pair.form}\" to \"{@pair.base}\") is refused, since {why}"
+    "exception {@position} ({quoted(@pair.form)} to {quoted(@pair.base)}) is refused, since {why}"
   }
 }
 

@@ -12,6 +12,7 @@ import unicode
 
 import ./conditions
 import ./exceptions { ExceptionIndex }
+import ./quoting { printed }
 import ./stages { IndexedStage, is_rising }
 import ./traces { exception_stage, exception_step, lowering_stage, lowering_step }
 

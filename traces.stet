@@ -1,5 +1,7 @@
 // The record of how a word became its stem, and how to replay it.
 
+import ./quoting { printed }
+
 // The exceptions act like a stage before a table's first, and lowering like one before that.
 pub const exception_stage = -1
 pub const lowering_stage = -2
@@ -38,7 +40,10 @@ fn Step.takes_whole_word(self) -> Bool { @is_lowering() or @is_exception() }
 
 Step is Shown {
   fn text(self) -> Text {
-    if @takes_whole_word() { return "{@stage_name}: {@suffix} to {@replacement}" }
+    if @takes_whole_word() {
+      return "{@stage_name}: {printed(@suffix)} to {printed(@replacement)}"
+    }
+
     if not @changes_word() { return "{@stage_name}: keep -{@suffix}" }
     if @replacement.is_empty() { return "{@stage_name}: drop -{@suffix}" }
     if @suffix.is_empty() { return "{@stage_name}: add -{@replacement}" }

@@ -1,16 +1,19 @@
 // Results and reports as text for people to read. None of it ends with a line break.
+// Each word, form, base and stem goes through `printed`.
 part of stemmer
 
 Stemmed is Shown {
-  fn text(self) -> Text { "{@word} -> {@stem}{in_parentheses(@trace)}" }
+  fn text(self) -> Text {
+    "{printed(@word)} -> {printed(@stem)}{in_parentheses(@trace)}"
+  }
 }
 
 RuleMerges is Shown {
   fn text(self) -> Text {
     var text = "{@rule}"
     for merge in @merges {
-      words = merge.branches.map(branch => branch.words.join(", "))
-      text.add("\n  {merge.form} = {words.join(" + ")}")
+      words = merge.branches.map(branch => word_list(branch.words))
+      text.add("\n  {printed(merge.form)} = {words.join(" + ")}")
     }
 
     text
@@ -28,7 +31,7 @@ Split is Shown {
   fn text(self) -> Text {
     var text = "Group {@group} was split:"
     for part in @parts {
-      text.add("\n  {part.words.join(", ")} -> {part.stem}{in_parentheses(part.rules)}")
+      text.add("\n  {word_list(part.words)} -> {printed(part.stem)}{in_parentheses(part.rules)}")
     }
 
     for cause in @causes { text.add("\n  {cause}") }
@@ -52,22 +55,24 @@ Cause is Shown {
       :base_protected_and_too_short => "its base is protected and too short"
     }
 
-    "{@word} would stem to {@stem_otherwise}, but {reason}"
+    "{printed(@word)} would stem to {printed(@stem_otherwise)}, but {reason}"
   }
 }
 
 WrongMerge is Shown {
   fn text(self) -> Text {
     groups = @groups.map(group => "{group}").join(", ")
-    var text = "Groups {groups} were wrongly merged as {@merge.stem}:"
+    var text = "Groups {groups} were wrongly merged as {printed(@merge.stem)}:"
     for branch in @merge.branches {
       how = if branch.rule is some(rule) { " ({rule})" } else { "" }
-      text.add("\n  {branch.words.join(", ")} -> {@merge.form}{how}")
+      text.add("\n  {word_list(branch.words)} -> {printed(@merge.form)}{how}")
     }
 
     text
   }
 }
+
+fn word_list(words: [Text]) -> Text { words.map(word => printed(word)).join(", ") }
 
 fn in_parentheses(rules: [Step]) -> Text {
   if rules.is_empty() { "" } else { " ({rules.map(rule => "{rule}").join("; ")})" }

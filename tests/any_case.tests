@@ -26,7 +26,7 @@ test "case matters unless the caller asks to ignore it" {
 
 test "a word is lowered however short it is" {
   expect "{any_case().stem("IS")}" == "IS -> is (lower case: IS to is)"
-  expect "{any_case().stem("")}" == " -> "
+  expect "{any_case().stem("")}" == `"" -> ""`
 }
 
 test "the spelling is Unicode's default one" {

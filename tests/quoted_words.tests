@@ -1,5 +1,5 @@
 // How results and reports print a word that could pass for something else.
-import stemmer { Stemmer }
+import stemmer { Exception, Rule, RuleTable, Stage, Stemmer }
 
 fn result_of(word: Str) -> Text { "{Stemmer(stemmer.english()).stem(word)}" }
 
@@ -39,4 +39,32 @@ test "a lowering quotes its words, and the data has no quotes" {
   stemmed = Stemmer(stemmer.english(), ignore_case: true).stem("New York")
   expect "{stemmed}" == `"New York" -> "new york" (lower case: "New York" to "new york")`
   expect stemmed.word == "New York" and stemmed.stem == "new york"
+}
+
+test "a rule's stage name, suffix and replacement are never quoted" {
+  stage = Stage { name: "a, b", rules: [Rule { suffix: " up", replacement: `"` }] }
+  expect "{Stemmer(RuleTable { stages: [stage] }).stem("give up")}"
+    == `"give up" -> "give\"" (a, b: - up to -")`
+}
+
+test "an exception quotes only the word that needs it, and a refusal quotes both" {
+  pair = Exception { form: "gave\tup", base: "quit" }
+  expect "{pair}" == `"gave\tup" to quit`
+  expect "{stemmer.BadException { pair, position: 1, reason: :base_is_a_form }}"
+    == `exception 1 ("gave\tup" to "quit") is refused, since its base is also a form`
+}
+
+test "the reports show the empty word" {
+  filling = Stage {
+    name: "fill",
+    rules: [Rule { suffix: "", replacement: "a" }, Rule { suffix: "a", replacement: "a" }],
+  }
+
+  filler = Stemmer(RuleTable { stages: [filling], min_letters: 0 })
+  expect "{filler.merges(["", "a"])[0]}" == "fill: add -a\n  a = \"\" + a"
+  expect "{filler.audit([[""], ["a"]])}" == """
+    Groups 0, 1 were wrongly merged as a:
+      "" -> a (fill: add -a)
+      a -> a
+    """
 }
