@@ -162,7 +162,8 @@ Both reports are also plain data, whose fields are described in merges.stet, aud
 
 - A rule **merges** two words if it changes one of them in the stage where they come together for good.
 - A merge is **wrong** if no group has both words. A word may be in several groups.
-- A group is **split** if its words get more than one stem. Each stem is listed with the rules that led to it. The `causes` are the decisions that kept words apart: a rule that fired, refused or was in the way, or a word that was protected or too short. Reversing one, for one word or for each of two, would give them the same stem. Two causes that only work together are both listed, as for "gas" and "gases" above. "run" and "ran" have no cause.
+- A group is **split** if its words get more than one stem. Each stem is listed with the rules that led to it. The `causes` are the decisions that kept words apart: a rule that fired, refused or was in the way, or a word that was protected or too short. Reversing one would give its word a stem that a word of another part has now, or would get by a cause of its own. Two causes that lead to the same stem are both listed, as for "gas" and "gases" above. "run" and "ran" have no cause.
+- **A cause is true of its own word, and acting on it may not mend the split,** since changing the table moves other words too. With both conditions above negated, "gas" gives "gas", but "gases" gives "gases". The only cause for "virus" and "viruses" goes the same way. An [exception](#exceptions) mends a split without moving other words, so give "gases" the base "gas", and "viruses" the base "virus".
 - A rule is **in the way** (`:in_the_way`) if its suffix kept a shorter one from being tried, whether it fired, was refused or changes nothing. To reverse that is to take the rule out of the table. With the plural table above, "movie" and "movies" give `movies would stem to movie, but a rule was in the way (plural: -ies to -y)`. If the rule is already a cause for that word and stem, as one that fired or refused, it isn't listed again.
 - A word that's left alone is `:protected` if unprotecting it is enough, and `:too_short` if lowering `min_letters` is enough. If it takes both, that's one cause, `:protected_and_too_short`, as in `ay would stem to ai, but it's protected and too short`.
 - The **exceptions** act like a stage before the first, and a report names one wherever it would name a rule. They come before the rules, in their list's order. As a cause, an exception is `:exception_applied`, as in `found would stem to found, but an exception applied (found to find)`, and to reverse it is to take that pair out. What the rules did to a base are causes for its form, and a base that's left alone is `:base_protected`, `:base_too_short` or `:base_protected_and_too_short`. A protected form is just `:protected`, with the stem that its exception would give it.

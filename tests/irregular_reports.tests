@@ -1,7 +1,8 @@
 // What the reports say about exceptions.
-import stemmer { Cause, Exception }
+import stemmer { Cause, Exception, Stemmer }
 
 import ./irregular { english_with }
+import ./small_world { negating }
 
 fn merges(list: Str, words: [Text], protected: [Text] = []) -> Text {
   english_with(list, protected).merges(words).map(entry => "{entry}").join("\n")
@@ -124,4 +125,22 @@ test "a protected form would get its base's stem, even if the base is protected 
 
   expect causes("mice/mouse", ["mice", "mouse"], protected: ["mice", "mouse"])
     == ["mice would stem to mouse, but it's protected"]
+}
+
+// These are the examples in README.md.
+test "acting on a split's causes can leave it split, where an exception mends it" {
+  (word, plural, cause_count) = each(("virus", "viruses", 1), ("gas", "gases", 2))
+  group: List<Text> = [word, plural]
+  var changed = Stemmer(stemmer.english())
+  causes = changed.audit([group]).splits[0].causes
+  expect causes.size == cause_count and causes.all(cause => cause.stem_otherwise == word)
+  for cause in causes {
+    (:fired(rule) | :refused(rule)) = cause.decision else panic("a cause isn't a rule's")
+    changed = negating(changed, rule, group)
+  }
+
+  expect changed.stem(word).stem == word and changed.stem(plural).stem == plural
+
+  mended = english_with("viruses/virus gases/gas")
+  expect mended.audit([["virus", "viruses"], ["gas", "gases"]]).is_clean()
 }
