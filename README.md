@@ -132,6 +132,8 @@ The spelling is Unicode's default one, for no particular language, so "ΟΔΟΣ"
 
 **A protected word still comes back untouched, capitals and all,** so a search for "aids" won't find "AIDS" above. To protect a word however it's written, list it in lower case, like "news".
 
+**An abbreviation can be taken for a form.** With the English exceptions, "LED" gives "lead" while "LEDs" gives "led", so a search for "LED" finds "leads" and misses "LEDs". Likewise "SAT" gives "sit". The word alone can't settle this. If your documents mean the abbreviation, protect "led" in lower case, or take its pair out. Then "LED" and "LEDs" both give "led", and so does the verb "led".
+
 If lowering changes a word, its trace is one step for that, and then its lower-case spelling's trace. `step.is_lowering()` tells that step from others. Its `suffix` is the word, its `replacement` is the spelling, its `stage` is -2 and its `rule` is 0. Results and reports show each word as you gave it, so "Cat" and "cat" are two words.
 
 ## Reports

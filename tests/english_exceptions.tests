@@ -101,6 +101,19 @@ test "a plural that can be a verb too is taken as the plural" {
   expect english.stem(form).stem != english.stem(verb).stem
 }
 
+test "LED is taken for a verb when case is ignored, unless led is protected or taken out" {
+  pairs = english_exceptions()
+  any_case = Stemmer.with_exceptions(stemmer.english(), pairs, ignore_case: true)
+  expect ["LED", "LEDs", "SAT"].map(word => any_case.stem(word).stem) == ["lead", "led", "sit"]
+
+  protecting = Stemmer.with_exceptions(stemmer.english(), pairs, ["led"], ignore_case: true)
+  others = pairs.filter(pair => pair.form != "led")
+  without = Stemmer.with_exceptions(stemmer.english(), others, ignore_case: true)
+  for word in ["LED", "LEDs", "led"] {
+    expect protecting.stem(word).stem == "led" and without.stem(word).stem == "led"
+  }
+}
+
 // This is the example in README.md.
 test "a split is mended by adding a pair to the list" {
   groups: List<List<Text>> = [["run", "ran"], ["person", "persons", "people"]]
