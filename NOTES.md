@@ -1,10 +1,6 @@
 # Notes
 
 ## Open questions
-- Should a protected word with capitals, such as "AIDS", be lowered when case is ignored? The ticket
-  gives every word the stem of its lower-case spelling, but SPEC.md and rule 3 say that a protected
-  word comes back untouched. Rule 3 is kept, so "AIDS" gives "AIDS", while "Aids" and "aids" give
-  "aid". Protecting "aids" instead gives all three the stem "aids".
 - Should the English exceptions have more regular forms? These still miss their bases, as "added"
   and "shelves" do without the list: "stuffed", "erred", "purred", "ebbed", "egged" and their -ing
   forms, "freed", "vies", "vied", "vying", "dwarves", "sheaves" and "wharves". The list also parts
@@ -20,7 +16,8 @@ acts like a stage before the exceptions, and a word that's lowered to a form cou
 1. At most one rule fires in each stage, and no rule of that stage has a longer suffix that matches.
    So when the longest matching suffix is refused, no shorter one fires.
 2. A rule fires only if its condition holds of the letters that remain.
-3. A protected word comes back untouched.
+3. A protected word comes back untouched, even one with capitals when case is ignored. Listing it in
+   lower case then protects every spelling.
 4. No word is reduced to nothing, by stemming it or by replaying any trace on it.
 5. Replaying a word's own trace on it always succeeds, and gives exactly the reported stem.
 6. A group is reported as split exactly when its words get different stems.
@@ -41,7 +38,7 @@ acts like a stage before the exceptions, and a word that's lowered to a form cou
 14. Lowering is never a cause of a split. A lowered word has its lower-case spelling's causes, so
     "it's protected" and "it's too short" are said of that spelling.
 15. Unless the caller asks to ignore case, nothing is lowered or refused for its case, and the option
-    costs no time.
+    costs no time. Nothing but case is ever normalized.
 16. Different words never print as the same text, and no word puts a line break into a report.
 
 ## Other rules
