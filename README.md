@@ -225,6 +225,9 @@ These hold for every table, alphabet, list of exceptions and word, in any call t
 - `merges` lists every two words that share a stem, under each rule of the merge that joins them, and lists no other words.
 - In both reports, a merge's forms and stem are its words' own. Each branch names the rule, exception or lowering that changed its words in the stage where they came together for good, or none if that stage didn't change them.
 
+**Printed words**
+- The text that's written for a word can be read back as just that word, so different words never get the same text. It has no line break of any kind, and if it isn't in quotes, no space or comma. That each printout uses that text is only tested.
+
 No index is out of range and no lookup fails, except that two things are only checked as they run, and panic if they're false. One is that an exception that a report names is in the list. The other is that a word has the rule's suffix, if you call `Rule.apply` yourself. A call can also run out of memory, or of stack if conditions are nested many thousands deep.
 
 ## What's only tested
