@@ -4,12 +4,7 @@
 pub fn printed(word: Str) -> Text {
   claim read_back(result) == word and is_one_line(result)
 
-  prove if not word.chars.any(needs_quotes) {
-    every letter in word.chars.remaining() { not needs_quotes(letter) }
-  }
-
   prove word.char_list() == word.chars.remaining()
-  prove every at, code in utf8_chars(word) { code == Int(word.char_list()[at]) }
   if word.is_empty() or word.chars.any(needs_quotes) { quoted(word) } else { word }
 }
 
@@ -21,11 +16,9 @@ pub fn quoted(word: Str) -> Text {
   for letter in word.chars {
     invariant done + _rest.bytes == word.bytes
     invariant unescaped(inside) == done
-    invariant is_one_line(inside)
 
     escape = escaped(letter)
     proof read_in_turn(inside, escape)
-    proof utf8_chars_join(inside, escape)
     inside.add(escape)
     spec done = done + utf8_of(Int(letter))
   }
@@ -110,10 +103,5 @@ proof fn read_in_turn(first: [u8], second: [u8]) {
   decreases first.size
   claim unescaped(first + second) == (unescaped(first) else []) + (unescaped(second) else [])
 
-  if first_piece_size(first) is some(size) {
-    prove first_piece_size(first + second) == size
-    prove (first + second)[..size] == first[..size]
-    prove (first + second)[size..] == first[size..] + second
-    read_in_turn(first[size..], second)
-  }
+  if first_piece_size(first) is some(size) { read_in_turn(first[size..], second) }
 }
