@@ -234,7 +234,7 @@ No index is out of range and no lookup fails, except that two things are only ch
 - **That the English table is Porter's.** The tests compare 458 words with SQLite's Porter stemmer, and check 27 traces. Another test makes over 500 small slips in the table, to each rule and each part of a condition, and one of those words has to notice each. SQLite differs on the whole words "ies", "sses" and "eed", where the table follows Porter.
 - **The English exceptions:** that the list is accepted, that each pair changes its form's stem, that it merges no two of its bases, and that "womens" and its like find their plurals. Other tests spell the regular forms of its bases and of some 60 sample words, and expect each to find its word, but for a few known misses such as "stuffed" and "freed". Which forms are commonly another word is a matter of judgment.
 - **That the lower-case spelling is Unicode's.** The proofs take it to be whatever Stet's `unicode.lower` gives.
-- **Which of the true causes a split lists,** beyond those above: that it has each decision whose reversal would help to join two parts, and no others, that a lowered word has all of its spelling's, and that a rule is only "in the way" if it hid a shorter one.
+- **Which of the true causes a split lists,** beyond those above: that it has each decision whose reversal would give its word a stem that another part has or could get, and no others, that a lowered word has all of its spelling's, and that a rule is only "in the way" if it hid a shorter one.
 - **The rules that a part lists,** the order of the reports' entries, that a repeated word counts once, and what `.exceptions()` returns.
 - That the reports' time and memory go by the number of words, for several shapes of table and ways of grouping, with 100,000 exceptions, and with 32,768 spellings of one word.
 - **That every printout quotes its words.** Generated words with awkward characters are read back from results, steps, exceptions, refusals and reports. Which characters are quoted, and how each is written, is checked for all of Unicode.
