@@ -71,6 +71,8 @@ No suffix rule takes "ran" to "run" without also catching "veteran". An `Excepti
 
 The English list has the common irregular verbs and plurals, and some regular forms that the table misses, such as "tried", "skies" and "added". Each plural in -men or -children also has a pair with an -s added, since people type "womens" for "women's". With the English table, each pair changes its form's stem. **It leaves out forms that are commonly another word too,** such as "left", "saw", "found", "thought", "leaves" and "lives". Add those if your documents only use them one way.
 
+**The list covers common words, and you add any others that you need.** For example, "stuffed", "stuffing", "freed" and "dwarves" still miss their bases, and the list parts "criterias" from "criteria". Each form needs a pair of its own, so adding "stuffed" doesn't mend "stuffing".
+
 A few of its plurals can be verbs too, such as "analyses", "calves", "halves" and "shelves". **The list takes such a form as the plural, which parts it from the verb,** so "shelves" finds "shelf", and not "shelve" or "shelved". Take its pair out if your documents mean the verb.
 
 To mend a split that an audit found, add a pair whose form is the stray word, and whose base is a word of the part that it should join. Then audit again, since an exception can also cause a split or a wrong merge.
@@ -160,7 +162,7 @@ Groups 1, 2 were wrongly merged as organ:
   organ, organs -> organ
   organize -> organ (last suffix: drop -ize)
 ```
-Both reports are also plain data, whose fields are described in merges.stet, audit.stet and splits.stet. Groups, stages and rules are numbered from 0. A merge that's listed under several rules is shared, as a `Frozen<Merge>`, so write `merge.value` to compare it with a `Merge`.
+Both reports are also plain data, whose fields are described in merges.stet, audit.stet and splits.stet. Groups, stages and rules are numbered from 0. A word that's repeated in a list or a group counts once. A merge that's listed under several rules is shared, as a `Frozen<Merge>`, so write `merge.value` to compare it with a `Merge`.
 
 - A rule **merges** two words if it changes one of them in the stage where they come together for good.
 - A merge is **wrong** if no group has both words. A word may be in several groups.
@@ -169,7 +171,7 @@ Both reports are also plain data, whose fields are described in merges.stet, aud
 - A rule is **in the way** (`:in_the_way`) if its suffix kept a shorter one from being tried, whether it fired, was refused or changes nothing. To reverse that is to take the rule out of the table. With the plural table above, "movie" and "movies" give `movies would stem to movie, but a rule was in the way (plural: -ies to -y)`. If the rule is already a cause for that word and stem, as one that fired or refused, it isn't listed again.
 - A word that's left alone is `:protected` if unprotecting it is enough, and `:too_short` if lowering `min_letters` is enough. If it takes both, that's one cause, `:protected_and_too_short`, as in `ay would stem to ai, but it's protected and too short`.
 - The **exceptions** act like a stage before the first, and a report names one wherever it would name a rule. They come before the rules, in their list's order. As a cause, an exception is `:exception_applied`, as in `found would stem to found, but an exception applied (found to find)`, and to reverse it is to take that pair out. What the rules did to a base are causes for its form, and a base that's left alone is `:base_protected`, `:base_too_short` or `:base_protected_and_too_short`. A protected form is just `:protected`, with the stem that its exception would give it.
-- **Lowering** acts like a stage before the exceptions, and a report names its steps wherever it would name a rule. They come first, by the code points of their words. It's never a cause. A lowered word has its lower-case spelling's causes, so `News would stem to new, but it's protected` is about protecting "news". A protected word with capitals is just `:protected`, with the stem that its lower-case spelling gets.
+- **Lowering** acts like a stage before the exceptions, and a report names its steps wherever it would name a rule. They come first, by the code points of their words. It's never a cause. A lowered word has its lower-case spelling's causes, so `News would stem to new, but it's protected` is about protecting "news". A protected word with capitals is just `:protected`, however short it is, with the stem that its lower-case spelling gets.
 
 On one core, English takes about 0.4 s for a million words, and an audit of a million takes about 10 s and 1 GB. Exceptions are looked up by hash, so 100,000 of them add little to that. Ignoring case adds about a fifth to stemming and a half to an audit, if one word in five has capitals. Three things cost more:
 - **A stage with thousands of rules.** A word is tried against each rule that ends in its last byte, so with 50,000 rules a million words can take a minute.

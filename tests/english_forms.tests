@@ -61,8 +61,6 @@ fn missed(words: [Text], form_of: fn(Str) -> Text) -> List<Text> {
 
 fn listed(words: Str) -> List<Text> { words.words().map(word => Text(word)) }
 
-// The list leaves out "leaves" and "lives" on purpose. The other misses that the next two tests
-// expect are an open question in NOTES.md.
 test "a regular verb finds its -s, -ed and -ing forms, but for the known misses" {
   verbs = listed(regular_verbs)
   expect missed(verbs, with_s) == listed("vies")
@@ -70,6 +68,7 @@ test "a regular verb finds its -s, -ed and -ing forms, but for the known misses"
   expect missed(verbs, with_ing) == listed("stuffing erring purring ebbing egging vying")
 }
 
+// The list leaves out "leaves" and "lives" because each is commonly another word too.
 test "a noun finds its plural in -ies or -ves, but for the known misses" {
   expect missed(listed(nouns_in_y), with_s) == []
   expect missed(listed(nouns_in_f), with_ves) == listed("dwarves leaves lives sheaves wharves")
