@@ -1,10 +1,4 @@
-// Takes "form/base" pairs, with spaces between them.
-fn pairs(list: Str) -> List<Exception> {
-  list.words().map(pair => {
-    (form, base) = pair.cut('/')
-    Exception { form, base: base else panic("a pair has no slash") }
-  })
-}
+import ./tests/helpers/stemmers { pairs }
 
 fn refusal(list: [Exception], ignore_case: Bool = false) -> BadException? {
   _ = ExceptionIndex(list, ignore_case) catch bad { return bad }

@@ -1,14 +1,9 @@
 // The stems and traces of words when case is ignored.
 import stemmer { BadException, Rule, RuleTable, Stage, Stemmer, TraceMismatch, replay }
 
-import ./irregular { english_with }
-import ./small_world { protected_for, spelling_of }
-import ./wide_world { WideWorld }
-
-// Takes "form/base" pairs, with spaces between them.
-pub fn any_case(list: Str = "", protected: [Text] = []) -> Stemmer {
-  english_with(list, protected, ignore_case: true)
-}
+import ./helpers/models { spelling_of }
+import ./helpers/stemmers { any_case, english_with, remade }
+import ./helpers/wide_world { WideWorld }
 
 test "a word's trace is its lowering, and then its lower-case spelling's trace" {
   english = Stemmer(stemmer.english(), ignore_case: true)
@@ -99,7 +94,7 @@ test "the English exceptions can be used" {
 
 test "a word gets what its spelling would with the option off, for any table" (seed: u64) {
   WideWorld { stemmer: on, words, .. } = WideWorld.ignoring_case(seed)
-  off = Stemmer.with_exceptions(on.rules, on.exceptions(), protected_for(on, words))
+  off = remade(on, words, recipe => { recipe.ignore_case = false })
   for word in words {
     stemmed = on.stem(word)
     spelling = spelling_of(on, word)

@@ -1,5 +1,5 @@
 // What the reports say when case is ignored.
-import ./any_case { any_case }
+import ./helpers/stemmers { any_case }
 
 fn merges(list: Str, words: [Text], protected: [Text] = []) -> Text {
   any_case(list, protected).merges(words).map(entry => "{entry}").join("\n")

@@ -1,8 +1,9 @@
 import random
 import stemmer { Audit, Exception, RuleTable, Stemmer, Step }
 
-import ./small_world { Word, World, rules_that_merge, spell }
-import ./wide_world { WideWorld }
+import ./helpers/models { rules_that_merge }
+import ./helpers/small_world { Word, World, spell }
+import ./helpers/wide_world { WideWorld }
 
 fn audit(groups: [List<Text>]) -> Audit { Stemmer(stemmer.english()).audit(groups) }
 
@@ -66,7 +67,7 @@ fn expect_wrong_merges(small: Stemmer, groups: [List<Text>]) {
     var wronged = Set<Text>()
     for own in wrong.merge.branches {
       for other in wrong.merge.branches.filter(branch => branch != own) {
-        for pair in pairs(own.words, other.words).filter(pair => are_strangers.has(pair)) {
+        for pair in every_pair(own.words, other.words).filter(pair => are_strangers.has(pair)) {
           listed[pair] = Set.of([own, other].filter_map(branch => branch.rule))
           wronged.add(pair.0)
         }
@@ -85,9 +86,10 @@ fn expect_wrong_merges(small: Stemmer, groups: [List<Text>]) {
 
 fn strangers(groups: [List<Text>]) -> List<(Text, Text)> {
   words = groups.flat_map(group => group)
-  pairs(words, words).filter(((a, b)) => not groups.any(group => group.has(a) and group.has(b)))
+  every_pair(words, words)
+    .filter(((a, b)) => not groups.any(group => group.has(a) and group.has(b)))
 }
 
-fn pairs(firsts: [Text], seconds: [Text]) -> List<(Text, Text)> {
+fn every_pair(firsts: [Text], seconds: [Text]) -> List<(Text, Text)> {
   firsts.flat_map(first => seconds.map(second => (first, second)))
 }

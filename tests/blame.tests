@@ -1,8 +1,10 @@
 // What an audit blames for a split. splits.tests compares the causes with a model.
 import stemmer { Cause, Rule, RuleTable, Stage, Stemmer, Step }
 
-import ./small_world { World, every_word, negating, protected_for, spelling_of, steps_of, without }
-import ./wide_world { WideWorld }
+import ./helpers/models { spelling_of, steps_of }
+import ./helpers/small_world { World, every_word }
+import ./helpers/stemmers { negating, remade, without }
+import ./helpers/wide_world { WideWorld }
 
 fn one_stage(take rules: List<Rule>) -> RuleTable {
   RuleTable { stages: [Stage { name: "plural", rules }] }
@@ -214,13 +216,9 @@ fn acting_on(small: Stemmer, cause: Cause) -> Stemmer {
   }
 
   if said.contains("an exception applied") {
-    others = small.exceptions().filter(pair => not said.ends_with("({pair.form} to {pair.base})"))
-    return Stemmer.with_exceptions(
-      small.rules,
-      others,
-      protected_for(small, [word]),
-      small.ignore_case,
-    )
+    return remade(small, [word], recipe => {
+      recipe.exceptions.retain(pair => not said.ends_with("({pair.form} to {pair.base})"))
+    })
   }
 
   spelling = spelling_of(small, word)
@@ -230,18 +228,8 @@ fn acting_on(small: Stemmer, cause: Cause) -> Stemmer {
     spelling
   }
 
-  min_letters = if said.contains("too short") {
-    subject.char_count()
-  } else {
-    small.rules.min_letters
-  }
-
-  protected =
-    protected_for(small, [word]).filter(other => other != subject or not said.contains("protected"))
-  Stemmer.with_exceptions(
-    RuleTable { ..small.rules, min_letters },
-    small.exceptions(),
-    protected,
-    small.ignore_case,
-  )
+  remade(small, [word], recipe => {
+    if said.contains("too short") { recipe.rules.min_letters = subject.char_count() }
+    if said.contains("protected") { recipe.protected.retain(other => other != subject) }
+  })
 }

@@ -1,20 +1,9 @@
 // The stems and traces of words that have exceptions.
-import stemmer { BadException, Exception, Rule, RuleTable, Stage, Stemmer, TraceMismatch, replay }
+import stemmer { BadException, Exception, RuleTable, Stemmer, TraceMismatch, replay }
 
-import ./small_world { World, every_word, protected_for }
-import ./wide_world { WideWorld }
-
-// Takes "form/base" pairs, with spaces between them.
-pub fn pairs(list: Str) -> List<Exception> {
-  list.words().map(pair => {
-    (form, base) = pair.cut('/')
-    Exception { form, base: base else panic("a pair has no slash") }
-  })
-}
-
-pub fn english_with(list: Str, protected: [Text] = [], ignore_case: Bool = false) -> Stemmer {
-  Stemmer.with_exceptions(stemmer.english(), pairs(list), protected, ignore_case)
-}
+import ./helpers/small_world { World, every_word }
+import ./helpers/stemmers { english_with, pairs, protected_for }
+import ./helpers/wide_world { WideWorld }
 
 test "a form's trace is its exception, and then its base's trace" {
   english = english_with("ran/run mice/mouse is/be")

@@ -1,8 +1,7 @@
 // What the reports say about exceptions.
 import stemmer { Cause, Exception, Stemmer }
 
-import ./irregular { english_with }
-import ./small_world { negating }
+import ./helpers/stemmers { english_with, negating }
 
 fn merges(list: Str, words: [Text], protected: [Text] = []) -> Text {
   english_with(list, protected).merges(words).map(entry => "{entry}").join("\n")

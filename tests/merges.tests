@@ -1,7 +1,8 @@
 import stemmer { Branch, Merge, Rule, RuleTable, Stage, Stemmer, Step }
 
-import ./small_world { World, every_word, lowerings_of, rules_that_merge, steps_of }
-import ./wide_world { WideWorld }
+import ./helpers/models { lowerings_of, rules_that_merge, steps_of }
+import ./helpers/small_world { World, every_word }
+import ./helpers/wide_world { WideWorld }
 
 test "each rule lists the words that it brought together" {
   english = Stemmer(stemmer.english())

@@ -1,8 +1,10 @@
-import stemmer { Cause, Decision, Exception, RuleTable, Split, Stemmer }
+import stemmer { Cause, Decision, RuleTable, Split, Stemmer }
 import unicode
 
-import ./small_world { Word, World, lowerings_of, negating, spell, spelling_of, steps_of, without }
-import ./wide_world { WideWorld }
+import ./helpers/models { lowerings_of, spelling_of, steps_of }
+import ./helpers/small_world { Word, World, spell }
+import ./helpers/stemmers { negating, without }
+import ./helpers/wide_world { WideWorld }
 
 fn split_of(take group: List<Text>, protected: [Text] = []) -> Split {
   [split] = Stemmer(stemmer.english(), protected).audit([group]).splits else panic("not one split")

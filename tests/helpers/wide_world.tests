@@ -4,7 +4,8 @@ import random { Rng }
 import stemmer { Alphabet, Condition, Exception, Rule, RuleTable, Sound, Stage, Stemmer }
 import unicode
 
-import ./small_world { acceptable, protected_for }
+import ./models { acceptable }
+import ./stemmers { remade }
 
 // The words are all different. Most end in some of the table's suffixes, so that its rules match.
 pub data WideWorld { stemmer: Stemmer, words: List<Text>, groups: List<List<Text>> }
@@ -48,9 +49,11 @@ pub fn WideWorld.ignoring_case(seed: u64) -> WideWorld {
   groups = plain.groups.map(group => group.map(word => draw_capitals(edit rng, word)))
     + List.filled_by(4, _ => [pick(edit rng, recased), pick(edit rng, chosen)])
 
-  protected = protected_for(plain.stemmer, plain.words) + recased.filter(_ => rng.below(4) == 0)
-  pairs = plain.stemmer.exceptions()
-  any_case = Stemmer.with_exceptions(plain.stemmer.rules, pairs, protected, ignore_case: true)
+  any_case = remade(plain.stemmer, plain.words, recipe => {
+    recipe.protected += recased.filter(_ => rng.below(4) == 0)
+    recipe.ignore_case = true
+  })
+
   WideWorld { stemmer: any_case, words, groups }
 }
 
