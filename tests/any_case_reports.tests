@@ -1,12 +1,9 @@
 // What the reports say when case is ignored.
+import ./helpers/reports { merges }
 import ./helpers/stemmers { any_case }
 
-fn merges(list: Str, words: [Text], protected: [Text] = []) -> Text {
-  any_case(list, protected).merges(words).map(entry => "{entry}").join("\n")
-}
-
 test "lowering merges words, like a stage before the first" {
-  expect merges("", ["cat", "Cat", "CAT", "Cats"]) == """
+  expect merges(any_case(), ["cat", "Cat", "CAT", "Cats"]) == """
     lower case: CAT to cat
       cat = cat + Cat + CAT
     lower case: Cat to cat
@@ -17,7 +14,7 @@ test "lowering merges words, like a stage before the first" {
 }
 
 test "lowering comes before the exceptions" {
-  expect merges("ran/run", ["run", "Ran", "ran"]) == """
+  expect merges(any_case("ran/run"), ["run", "Ran", "ran"]) == """
     lower case: Ran to ran
       ran = Ran + ran
     exception: ran to run
@@ -33,7 +30,8 @@ test "lowerings are sorted by the code points of their words" {
 }
 
 test "a protected word with capitals isn't merged with its other spellings" {
-  expect merges("", ["US", "Us", "us"], protected: ["US"]) == "lower case: Us to us\n  us = Us + us"
+  expect merges(any_case(protected: ["US"]), ["US", "Us", "us"])
+    == "lower case: Us to us\n  us = Us + us"
 }
 
 test "a wrong merge names its lowering" {
@@ -55,51 +53,4 @@ test "a part lists its lowerings first, by their words" {
     "exception: ran to run",
     "plural: drop -s",
   ]
-}
-
-fn causes(list: Str, take group: List<Text>, protected: [Text] = []) -> List<Text> {
-  audit = any_case(list, protected).audit([group])
-  audit.splits.flat_map(split => split.causes.map(cause => "{cause}"))
-}
-
-test "an exception is a cause for a word that's lowered to its form" {
-  expect "{any_case("found/find").audit([["Found", "founded"]])}" == """
-    Group 0 was split:
-      Found -> find (lower case: Found to found; exception: found to find)
-      founded -> found (participle: drop -ed)
-      Found would stem to found, but an exception applied (found to find)
-    """
-}
-
-test "a lowered word has its lower-case spelling's causes" {
-  expect causes("", ["GAS", "Gas", "Gases"]) == [
-    "GAS would stem to gas, but a rule fired (plural: drop -s)",
-    "Gas would stem to gas, but a rule fired (plural: drop -s)",
-    "Gases would stem to gas, but a rule refused it (final e: drop -e)",
-  ]
-
-  expect causes("", ["AY", "ai"]) == ["AY would stem to ai, but it's too short"]
-  expect causes("aye/ay", ["Aye", "ai"]) == ["Aye would stem to ai, but its base is too short"]
-  expect causes("", ["Cats", "cat"], protected: ["cats"])
-    == ["Cats would stem to cat, but it's protected"]
-
-  expect causes("is/be", ["IS", "be"], protected: ["is"])
-    == ["IS would stem to be, but it's protected"]
-}
-
-test "lowering isn't a cause, even if the words would share a stem without it" {
-  expect causes("", ["Cat", "Cats"], protected: ["Cat"])
-    == ["Cat would stem to cat, but it's protected"]
-}
-
-test "a protected word with capitals would get its lower-case spelling's stem" {
-  expect causes("", ["AIDS", "aid"], protected: ["AIDS"])
-    == ["AIDS would stem to aid, but it's protected"]
-
-  expect causes("is/be", ["IS", "be"], protected: ["IS"])
-    == ["IS would stem to be, but it's protected"]
-
-  expect causes("", ["US", "us"], protected: ["US"]) == ["US would stem to us, but it's protected"]
-  expect causes("", ["News", "news"], protected: ["News", "news"])
-    == ["News would stem to news, but it's protected"]
 }

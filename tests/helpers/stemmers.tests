@@ -10,8 +10,11 @@ pub fn pairs(list: Str) -> List<Exception> {
   })
 }
 
+// The English table, with no exceptions.
+pub fn english(protected: [Text] = []) -> Stemmer { Stemmer(stemmer.english(), protected) }
+
 // The English table, with a list that's written as for `pairs`.
-pub fn english_with(list: Str = "", protected: [Text] = [], ignore_case: Bool = false) -> Stemmer {
+pub fn english_with(list: Str, protected: [Text] = [], ignore_case: Bool = false) -> Stemmer {
   Stemmer.with_exceptions(stemmer.english(), pairs(list), protected, ignore_case)
 }
 

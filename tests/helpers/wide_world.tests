@@ -5,6 +5,7 @@ import stemmer { Alphabet, Condition, Exception, Rule, RuleTable, Sound, Stage, 
 import unicode
 
 import ./models { acceptable }
+import ./reports { kind_of }
 import ./stemmers { remade }
 
 // The words are all different. Most end in some of the table's suffixes, so that its rules match.
@@ -140,18 +141,7 @@ test "these worlds often have wrong merges, and every kind of cause" {
     }
 
     for cause in audit.splits.flat_map(split => split.causes) {
-      counts.increment(match cause.decision {
-        :fired(_) => "fired"
-        :refused(_) => "refused"
-        :in_the_way(_) => "in the way"
-        :protected => "protected"
-        :too_short => "too short"
-        :protected_and_too_short => "protected and too short"
-        :exception_applied(_) => "exception applied"
-        :base_protected => "base protected"
-        :base_too_short => "base too short"
-        :base_protected_and_too_short => "base protected and too short"
-      })
+      counts.increment(kind_of(cause.decision))
     }
   }
 
