@@ -1,7 +1,10 @@
+// Which words each rule merges, as `Stemmer.merges` reports them.
 import stemmer { Branch, Merge, Rule, RuleTable, Stage, Stemmer, Step }
 
 import ./helpers/models { lowerings_of, rules_that_merge, steps_of }
+import ./helpers/reports { merges }
 import ./helpers/small_world { World, every_word }
+import ./helpers/stemmers { any_case, english_with }
 import ./helpers/wide_world { WideWorld }
 
 test "each rule lists the words that it brought together" {
@@ -33,6 +36,72 @@ test "a word that only passes through a protected word isn't merged with it" {
 
 expect Stemmer(stemmer.english()).merges([]).is_empty()
 expect Stemmer(RuleTable { stages: [] }).merges(["cat", "cats"]).is_empty()
+
+test "exceptions merge words, like a stage before the first" {
+  expect merges(english_with("went/go gone/go"), ["go", "went", "gone", "going"]) == """
+    exception: went to go
+      go = go + went + gone
+    exception: gone to go
+      go = go + went + gone
+    participle: drop -ing
+      go = go, went, gone + going
+    """
+}
+
+test "merges has exceptions in their list's order, where a repeat doesn't count" {
+  expect merges(english_with("went/go ran/run gone/go went/go"), ["gone", "run", "ran", "went"])
+    == """
+      exception: went to go
+        go = gone + went
+      exception: ran to run
+        run = run + ran
+      exception: gone to go
+        go = gone + went
+      """
+}
+
+test "an exception isn't listed if a later stage is where the words meet" {
+  expect merges(english_with("ran/run"), ["ran", "runs"]) == "plural: drop -s\n  run = ran + runs"
+}
+
+test "a form stays with its protected base, and a word that passes through the base doesn't" {
+  expect merges(english_with("mice/mouse", protected: ["mouse"]), ["mouse", "mice", "mouses"])
+    == "exception: mice to mouse\n  mouse = mouse + mice"
+}
+
+expect merges(english_with("ran/run", protected: ["ran"]), ["ran", "run"]) == ""
+
+test "lowering merges words, like a stage before the first" {
+  expect merges(any_case(), ["cat", "Cat", "CAT", "Cats"]) == """
+    lower case: CAT to cat
+      cat = cat + Cat + CAT
+    lower case: Cat to cat
+      cat = cat + Cat + CAT
+    plural: drop -s
+      cat = cat, Cat, CAT + Cats
+    """
+}
+
+test "lowering comes before the exceptions" {
+  expect merges(any_case("ran/run"), ["run", "Ran", "ran"]) == """
+    lower case: Ran to ran
+      ran = Ran + ran
+    exception: ran to run
+      run = run + Ran, ran
+    """
+}
+
+test "lowerings are sorted by the code points of their words" {
+  // In UTF-16, the last of these would come before the one that's next to it.
+  capitals: List<Text> = ["B", "BA", "Z", "aB", "É", "\u{ff21}", "\u{10400}"]
+  words = capitals.reversed().flat_map(word => [word, any_case().stem(word).stem])
+  expect any_case().merges(words).map(entry => entry.rule.suffix) == capitals
+}
+
+test "a protected word with capitals isn't merged with its other spellings" {
+  expect merges(any_case(protected: ["US"]), ["US", "Us", "us"])
+    == "lower case: Us to us\n  us = Us + us"
+}
 
 test "every pair of words is listed under just the rules that merge it" (world: World) {
   expect_merges(world.stemmer(), every_word())

@@ -1,7 +1,9 @@
+// Which groups an audit reports as split, and their parts. causes.tests has what it blames.
 import stemmer { Split, Stemmer }
 
 import ./helpers/models { lowerings_of, steps_of }
 import ./helpers/small_world { Word, World, spell }
+import ./helpers/stemmers { any_case, english_with }
 import ./helpers/wide_world { WideWorld }
 
 fn split_of(take group: List<Text>, protected: [Text] = []) -> Split {
@@ -18,6 +20,23 @@ test "a split lists each stem with its words and the rules that led there" {
 }
 
 expect Stemmer(stemmer.english()).audit([[], ["cat"], ["dog", "dogs"]]).splits.is_empty()
+
+test "a part lists its exceptions first, in their list's order" {
+  audit = english_with("went/go gone/go").audit([["going", "gone", "went", "stop"]])
+  expect audit.splits[0].parts[0].rules.map(rule => "{rule}")
+    == ["exception: went to go", "exception: gone to go", "participle: drop -ing"]
+}
+
+test "a part lists its lowerings first, by their words" {
+  audit = any_case("ran/run").audit([["runs", "Runs", "Ran", "RUN", "stop"]])
+  expect audit.splits[0].parts[0].rules.map(rule => "{rule}") == [
+    "lower case: RUN to run",
+    "lower case: Ran to ran",
+    "lower case: Runs to runs",
+    "exception: ran to run",
+    "plural: drop -s",
+  ]
+}
 
 test "exactly the groups with several stems are split" (world: World, numbers: List<[Word; 3]>) {
   expect_splits(world.stemmer(), numbers.map(group => group.map(word => spell(word))))

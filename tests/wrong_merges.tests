@@ -1,8 +1,10 @@
+// Which words an audit reports as wrongly merged.
 import random
 import stemmer { Audit, Exception, RuleTable, Stemmer, Step }
 
 import ./helpers/models { rules_that_merge }
 import ./helpers/small_world { Word, World, spell }
+import ./helpers/stemmers { any_case, english_with }
 import ./helpers/wide_world { WideWorld }
 
 fn audit(groups: [List<Text>]) -> Audit { Stemmer(stemmer.english()).audit(groups) }
@@ -31,6 +33,24 @@ test "a word in two groups belongs with both, and doesn't join them" {
 
 expect audit([]).wrong_merges.is_empty()
 expect audit([[], ["cat", "cat"], ["cat"]]).wrong_merges.is_empty()
+
+test "a wrong merge names its exception" {
+  expect "{english_with("found/find").audit([["find"], ["found"]])}" == """
+    Groups 0, 1 were wrongly merged as find:
+      find -> find
+      found -> find (exception: found to find)
+    """
+}
+
+test "a wrong merge names its lowering" {
+  expect "{any_case().audit([["polish"], ["Polish"]])}" == """
+    Groups 0, 1 were wrongly merged as polish:
+      polish -> polish
+      Polish -> polish (lower case: Polish to polish)
+    """
+
+  expect any_case(protected: ["Polish"]).audit([["polish"], ["Polish"]]).is_clean()
+}
 
 test "exactly the pairs with one stem and no group in common are wrongly merged" (
   world: World,
