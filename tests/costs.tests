@@ -87,7 +87,7 @@ test "an audit of so many words fits one budget, however they're grouped and rep
 }
 
 // Each family is a base, and then its forms. There are 100,000 forms in all.
-fn Language.irregular(bases: Size) -> Language {
+fn Language.of_exceptions(bases: Size) -> Language {
   families: List<List<Text>> =
     List.filled_by(bases, base => { List.filled_by(100_000 / bases + 1, at => "{base}.{at}") })
 
@@ -97,7 +97,7 @@ fn Language.irregular(bases: Size) -> Language {
 
 test "making a stemmer with 100,000 exceptions, and stemming them all, takes under 1 s" {
   stems = tasks.isolated(limits: Limits { cpu: :total(1s) }, () => {
-    language = Language.irregular(bases: 1000)
+    language = Language.of_exceptions(bases: 1000)
     Set.of(language.families.flatten().map(word => language.stemmer.stem(word).stem)).size
   })
 
@@ -105,7 +105,7 @@ test "making a stemmer with 100,000 exceptions, and stemming them all, takes und
 }
 
 test "a report on a few words takes under 1 ms, even with 100,000 exceptions" {
-  english = Language.irregular(bases: 1000).stemmer
+  english = Language.of_exceptions(bases: 1000).stemmer
   sizes = tasks.isolated(limits: Limits { cpu: :total(1ms) }, () => {
     audit = english.audit([["999.100", "998.100"], ["999.99"]])
     (audit.splits.size, audit.wrong_merges.size, english.merges(["999.100", "999.99"]).size)
@@ -116,7 +116,7 @@ test "a report on a few words takes under 1 ms, even with 100,000 exceptions" {
 
 test "an audit of 100,000 forms takes under 3 s, even if they all have one base" {
   set_time_limit(120s)
-  language = Language.irregular(bases: each(1, 50_000))
+  language = Language.of_exceptions(bases: each(1, 50_000))
   grouping: Grouping = each(:by_root, :each_alone, :each_with_first)
   groups = grouping.of(language.families)
   is_clean = tasks.isolated(limits: Limits { cpu: :total(3s) }, () => {

@@ -1,25 +1,25 @@
 import stemmer { Exception, Stemmer, english_exceptions }
 
-fn irregular() -> Stemmer {
+fn with_list() -> Stemmer {
   Stemmer.with_exceptions(stemmer.english(), english_exceptions())
 }
 
 test "there are at least 200 different pairs, of plain lower-case words" {
   pairs = english_exceptions()
-  expect pairs.size >= 200 and irregular().exceptions() == pairs
+  expect pairs.size >= 200 and with_list().exceptions() == pairs
   expect pairs.all(pair => "{pair.form}{pair.base}".bytes.all(byte => byte is 'a'..='z'))
 }
 
 test "every pair changes its form's stem" {
   regular = Stemmer(stemmer.english())
-  english = irregular()
+  english = with_list()
   idle = english_exceptions()
     .filter(pair => english.stem(pair.form).stem == regular.stem(pair.form).stem)
   expect idle == []
 }
 
 test "irregular verbs and plurals stay with their regular forms" {
-  audit = irregular().audit([
+  audit = with_list().audit([
     ["run", "runs", "running", "ran"],
     ["go", "goes", "going", "went", "gone"],
     ["write", "wrote", "written"],
@@ -40,7 +40,7 @@ test "irregular verbs and plurals stay with their regular forms" {
 }
 
 test "regular forms that the table misses find their bases, and no other word" {
-  audit = irregular().audit([
+  audit = with_list().audit([
     ["try", "tries", "tried", "trying"],
     ["cry", "cries", "cried"],
     ["spy", "spies", "spied"],
@@ -53,12 +53,12 @@ test "regular forms that the table misses find their bases, and no other word" {
   ])
 
   expect "{audit}" == "No group was split or wrongly merged."
-  expect "{irregular().stem("tried")}" == "tried -> try (exception: tried to try)"
+  expect "{with_list().stem("tried")}" == "tried -> try (exception: tried to try)"
   expect Stemmer(stemmer.english()).stem("tried").stem == "tri"
 }
 
 test "womens finds women" {
-  english = irregular()
+  english = with_list()
   audit = english.audit([
     ["man", "men", "mens"],
     ["woman", "women", "womens"],
@@ -77,11 +77,11 @@ test "womens finds women" {
 test "the list merges no two of its bases" {
   by_base = english_exceptions().group_by(pair => pair.base)
   groups = by_base.map((base, pairs) => [base] + pairs.map(pair => pair.form))
-  expect "{irregular().audit(groups)}" == "No group was split or wrongly merged."
+  expect "{with_list().audit(groups)}" == "No group was split or wrongly merged."
 }
 
 test "a form that's commonly another word too is left out" {
-  english = irregular()
+  english = with_list()
   for word in ["left", "saw", "found"] { expect english.stem(word).stem == word }
   for word in "leaves lives rose ground wound bound bit lay felt fell bore shot axes bases".words() {
     expect english.base_of(word) is none
@@ -96,7 +96,7 @@ test "a plural that can be a verb too is taken as the plural" {
     ("shelves", "shelf", "shelve"),
   )
 
-  english = irregular()
+  english = with_list()
   expect english.stem(form).stem == english.stem(noun).stem
   expect english.stem(form).stem != english.stem(verb).stem
 }
@@ -117,7 +117,7 @@ test "LED is taken for a verb when case is ignored, unless led is protected or t
 // This is the example in README.md.
 test "a split is mended by adding a pair to the list" {
   groups: List<List<Text>> = [["run", "ran"], ["person", "persons", "people"]]
-  expect "{irregular().audit(groups)}" == """
+  expect "{with_list().audit(groups)}" == """
     Group 1 was split:
       person, persons -> person (plural: drop -s)
       people -> peopl (final e: drop -e)

@@ -1,6 +1,17 @@
 // How results and reports are worded, and how they quote a word that could pass for something else.
 // demo/main.tests has the wording of the common cases.
-import stemmer { Exception, Rule, RuleTable, Stage, Stemmer }
+import stemmer { Exception, Rule, RuleTable, Stage, Stemmer, TraceMismatch }
+
+import ./helpers/models { exception_step, lowering_step }
+import ./helpers/stemmers { rule_step }
+
+expect "{TraceMismatch { position: 2 }}" == "step 2 of the trace doesn't fit the word"
+expect "{rule_step("ies", "y")}" == "plural: -ies to -y"
+expect "{rule_step("s", "")}" == "plural: drop -s"
+expect "{rule_step("", "s")}" == "plural: add -s"
+expect "{rule_step("ss", "ss")}" == "plural: keep -ss"
+expect "{exception_step("ran", "run")}" == "exception: ran to run"
+expect "{lowering_step("Ran", "ran")}" == "lower case: Ran to ran"
 
 test "a word that no rule changes has no trace to show" {
   expect "{Stemmer(stemmer.english()).stem("cat")}" == "cat -> cat"

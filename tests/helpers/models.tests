@@ -26,27 +26,26 @@ pub fn spelling_of(small: Stemmer, word: Str) -> Text {
   if small.ignore_case and not small.protects(word) { unicode.lower(word) } else { word }
 }
 
+// These two are as README.md describes them.
+pub fn lowering_step(word: Str, spelling: Str) -> Step {
+  Step { stage: -2, rule: 0, stage_name: "lower case", suffix: word, replacement: spelling }
+}
+
+pub fn exception_step(form: Str, base: Str) -> Step {
+  Step { stage: -1, rule: 0, stage_name: "exception", suffix: form, replacement: base }
+}
+
 // The step of each word that's lowered, in the order of their code points.
 pub fn lowerings_of(small: Stemmer, words: [Text]) -> List<Step> {
-  lowered = words.filter(word => spelling_of(small, word) != word)
-  lowered.sorted_by(word => word.char_list().map(letter => Int(letter))).map(word => Step {
-    stage: -2,
-    rule: 0,
-    stage_name: "lower case",
-    suffix: word,
-    replacement: spelling_of(small, word),
-  })
+  words
+    .filter(word => spelling_of(small, word) != word)
+    .sorted_by(word => word.char_list().map(letter => Int(letter)))
+    .map(word => lowering_step(word, spelling_of(small, word)))
 }
 
 // Every exception, and then every rule of the table, in order.
 pub fn steps_of(small: Stemmer) -> List<Step> {
-  var steps = small.exceptions().map(pair => Step {
-    stage: -1,
-    rule: 0,
-    stage_name: "exception",
-    suffix: pair.form,
-    replacement: pair.base,
-  })
+  var steps = small.exceptions().map(pair => exception_step(pair.form, pair.base))
 
   for at, stage in small.rules.stages {
     for index, rule in stage.rules {

@@ -1,5 +1,5 @@
-// Makes stemmers for the tests, and makes them again with one thing changed.
-import stemmer { Exception, RuleTable, Stemmer, Step }
+// Makes stemmers and their pieces for the tests, and makes a stemmer again with one thing changed.
+import stemmer { Exception, Rule, RuleTable, Stage, Stemmer, Step }
 import unicode
 
 // Takes "form/base" pairs, with spaces between them.
@@ -66,4 +66,24 @@ pub fn negating(original: Stemmer, step: Step, words: [Text]) -> Stemmer {
 pub fn protected_for(original: Stemmer, words: [Text]) -> List<Text> {
   bases = original.exceptions().map(pair => pair.base)
   (bases + words + words.map(word => unicode.lower(word))).filter(word => original.protects(word))
+}
+
+// Two short stages, for the tests that don't need the English table.
+pub fn small_table() -> RuleTable {
+  plural = Stage {
+    name: "plural",
+    rules: [Rule { suffix: "s" }, Rule { suffix: "ss", replacement: "ss" }],
+  }
+
+  noun = Stage {
+    name: "noun",
+    rules: [Rule { suffix: "er", condition: :has_vowel }, Rule { suffix: "ing" }],
+  }
+
+  RuleTable { stages: [plural, noun] }
+}
+
+// A rule's step, for a trace that's put together by hand.
+pub fn rule_step(suffix: Str, replacement: Str) -> Step {
+  Step { stage: 0, rule: 0, stage_name: "plural", suffix, replacement }
 }

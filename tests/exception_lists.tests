@@ -1,7 +1,14 @@
-import ./tests/helpers/stemmers { pairs }
+// Which lists of exceptions a stemmer accepts, and how it reads them back.
+import stemmer { BadException, Exception, Fault, RuleTable, Stemmer }
+
+import ./helpers/stemmers { any_case, english_with, pairs }
+
+fn stemmer_of(list: [Exception], ignore_case: Bool = false) -> Stemmer {
+  Stemmer.with_exceptions(RuleTable { stages: [] }, list, ignore_case: ignore_case)
+}
 
 fn refusal(list: [Exception], ignore_case: Bool = false) -> BadException? {
-  _ = ExceptionIndex(list, ignore_case) catch bad { return bad }
+  _ = stemmer_of(list, ignore_case) catch bad { return bad }
   none
 }
 
@@ -11,14 +18,14 @@ fn expect_refused(list: Str, position: Size, reason: Fault, ignore_case: Bool = 
 }
 
 test "a form is looked up exactly" {
-  index = ExceptionIndex(pairs("ran/run went/go gone/go"))
-  expect index.base_of("ran") == "run" and index.base_of("gone") == "go"
-  expect index.base_of(each("run", "Ran", "veteran", "ra", "")) is none
+  listed = stemmer_of(pairs("ran/run went/go gone/go"))
+  expect listed.base_of("ran") == "run" and listed.base_of("gone") == "go"
+  expect listed.base_of(each("run", "Ran", "veteran", "ra", "")) is none
 }
 
 test "a repeated pair is accepted, and counts once" {
-  expect ExceptionIndex(pairs("ran/run ran/run")).base_of("ran") == "run"
-  expect ExceptionIndex(pairs("went/go ran/run went/go")).pairs() == pairs("went/go ran/run")
+  expect stemmer_of(pairs("ran/run ran/run")).base_of("ran") == "run"
+  expect stemmer_of(pairs("went/go ran/run went/go")).exceptions() == pairs("went/go ran/run")
 }
 
 test "a form or a base can't be empty" {
@@ -76,6 +83,26 @@ test "a refusal for a capital says so" {
   bad = refusal(pairs("Ran/run"), ignore_case: true) else panic("not refused")
   expect "{bad}"
     == `exception 0 ("Ran" to "run") is refused, since its form or its base isn't in lower case`
+}
+
+test "a list with a pair at fault makes no stemmer, whatever is protected" {
+  protected: List<Text> = if each(false, true) { ["lay", "laid", "lie"] } else { [] }
+  expect english_with("lay/lie laid/lay", protected) fails BadException {
+    pair: Exception { form: "laid", base: "lay" },
+    position: 1,
+    reason: :base_is_a_form,
+  }
+}
+
+test "a pair with a capital makes no stemmer that ignores case, even if it's protected" {
+  protected: List<Text> = if each(false, true) { ["Mice"] } else { [] }
+  expect any_case("ran/run Mice/mouse", protected) fails BadException {
+    position: 1,
+    reason: :not_lower_case,
+    ..,
+  }
+
+  expect english_with("ran/run Mice/mouse", protected).base_of("Mice") == "mouse"
 }
 
 // The plain model of a refusal, which compares each pair with every other.
