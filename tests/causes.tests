@@ -2,7 +2,7 @@
 import stemmer { Cause, Exception, Rule, RuleTable, Stage, Stemmer }
 
 import ./helpers/reports { causes, kind_of }
-import ./helpers/stemmers { any_case, english, english_with, negating }
+import ./helpers/stemmers { any_case, english, english_with, full_english, negating }
 
 fn one_stage(take rules: List<Rule>) -> RuleTable {
   RuleTable { stages: [Stage { name: "plural", rules }] }
@@ -251,6 +251,16 @@ test "a lowered word has its lower-case spelling's causes" {
 
   expect causes(any_case("is/be", protected: ["is"]), ["IS", "be"])
     == ["IS would stem to be, but it's protected"]
+}
+
+test "a word that's lowered to a form has its base's causes" {
+  audit = full_english(protected: ["mouse"], ignore_case: true).audit([["Mice", "mousing"]])
+  expect "{audit}" == """
+    Group 0 was split:
+      Mice -> mouse (lower case: Mice to mice; exception: mice to mouse)
+      mousing -> mous (participle: drop -ing)
+      Mice would stem to mous, but its base is protected
+    """
 }
 
 test "lowering isn't a cause, even if the words would share a stem without it" {

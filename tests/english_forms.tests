@@ -2,6 +2,8 @@
 // The forms come from the rules of spelling, so these tests notice one that the list lacks.
 import stemmer { Stemmer, english_exceptions }
 
+import ./helpers/stemmers { full_english }
+
 // Words for each rule of spelling. Many are short, since those are what Porter's rules miss.
 const regular_verbs: Str = """
   walk need play obey fix buzz kiss wish watch echo ski
@@ -53,7 +55,7 @@ fn with_ves(word: Str) -> Text { word.trim_suffix("e").trim_suffix("f") + "ves" 
 
 // The forms that don't get their word's stem.
 fn missed(words: [Text], form_of: fn(Str) -> Text) -> List<Text> {
-  english = Stemmer.with_exceptions(stemmer.english(), english_exceptions())
+  english = full_english()
   words
     .filter(word => english.stem(form_of(word)).stem != english.stem(word).stem)
     .map(word => form_of(word))
@@ -94,7 +96,7 @@ test "each plural in -men or -children finds its possessive that's typed with no
 
 test "the exceptions leave a possessive with an apostrophe to the table" {
   regular = Stemmer(stemmer.english())
-  english = Stemmer.with_exceptions(stemmer.english(), english_exceptions())
+  english = full_english()
   ending = each("'s", "s'", "’s")
   for plural in plurals_of_people() {
     expect english.stem(plural + ending) == regular.stem(plural + ending)

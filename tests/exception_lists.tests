@@ -1,7 +1,7 @@
 // Which lists of exceptions a stemmer accepts, and how it reads them back.
 import stemmer { BadException, Exception, Fault, RuleTable, Stemmer }
 
-import ./helpers/stemmers { any_case, english_with, pairs }
+import ./helpers/stemmers { any_case, english_with, full_english, pairs }
 
 fn stemmer_of(list: [Exception], ignore_case: Bool = false) -> Stemmer {
   Stemmer.with_exceptions(RuleTable { stages: [] }, list, ignore_case: ignore_case)
@@ -21,6 +21,13 @@ test "a form is looked up exactly" {
   listed = stemmer_of(pairs("ran/run went/go gone/go"))
   expect listed.base_of("ran") == "run" and listed.base_of("gone") == "go"
   expect listed.base_of(each("run", "Ran", "veteran", "ra", "")) is none
+}
+
+test "protects and base_of go by the exact spelling, even when case is ignored" {
+  any_spelling = full_english(protected: ["news", "ran"], ignore_case: true)
+  expect any_spelling.protects("news") and not any_spelling.protects("News")
+  expect any_spelling.base_of("ran") == "run" and any_spelling.base_of("Went") is none
+  expect any_spelling.stem("Went").stem == "go"
 }
 
 test "a repeated pair is accepted, and counts once" {

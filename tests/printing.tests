@@ -100,6 +100,20 @@ test "a cause quotes its word and its stem" {
     == [`"hot dogs" would stem to "hot dog", but it's protected`]
 }
 
+test "a split quotes the words of its lowerings, exceptions and causes" {
+  phrasal = Stemmer.with_exceptions(
+    stemmer.english(),
+    [Exception { form: "gave up", base: "give up" }],
+    ignore_case: true,
+  )
+  expect "{phrasal.audit([["Gave up", "gave ups"]])}".lines() == [
+    "Group 0 was split:",
+    `  "Gave up" -> "give up" (lower case: "Gave up" to "gave up"; exception: "gave up" to "give up")`,
+    `  "gave ups" -> "gave up" (plural: drop -s)`,
+    `  "Gave up" would stem to "gave up", but an exception applied ("gave up" to "give up")`,
+  ]
+}
+
 test "a lowering quotes its words, and the data has no quotes" {
   stemmed = Stemmer(stemmer.english(), ignore_case: true).stem("New York")
   expect "{stemmed}" == `"New York" -> "new york" (lower case: "New York" to "new york")`

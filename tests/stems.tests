@@ -3,7 +3,9 @@ import stemmer { Rule, RuleTable, Stage, Stemmed, Stemmer, Step, replay }
 
 import ./helpers/models { spelling_of }
 import ./helpers/small_world { World, every_word }
-import ./helpers/stemmers { any_case, english_with, pairs, protected_for, remade, small_table }
+import ./helpers/stemmers {
+  any_case, english_with, full_english, pairs, protected_for, remade, small_table,
+}
 import ./helpers/wide_world { WideWorld }
 
 test "each stage works on what the last one left" {
@@ -154,9 +156,7 @@ test "a protected word with capitals is untouched, and protects no other spellin
 }
 
 test "the English exceptions can be used" {
-  english =
-    Stemmer.with_exceptions(stemmer.english(), stemmer.english_exceptions(), ignore_case: true)
-  expect english.stem("Ran").stem == "run"
+  expect full_english(ignore_case: true).stem("Ran").stem == "run"
 }
 
 test "a form gets what its base would without exceptions, and no other word changes" (

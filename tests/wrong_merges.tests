@@ -4,7 +4,7 @@ import stemmer { Audit, Exception, RuleTable, Stemmer, Step }
 
 import ./helpers/models { rules_that_merge }
 import ./helpers/small_world { Word, World, spell }
-import ./helpers/stemmers { any_case, english_with }
+import ./helpers/stemmers { any_case, english_with, full_english }
 import ./helpers/wide_world { WideWorld }
 
 fn audit(groups: [List<Text>]) -> Audit { Stemmer(stemmer.english()).audit(groups) }
@@ -50,6 +50,28 @@ test "a wrong merge names its lowering" {
     """
 
   expect any_case(protected: ["Polish"]).audit([["polish"], ["Polish"]]).is_clean()
+}
+
+test "words can be wrongly merged by lowering, and again by a later stage" {
+  expect "{full_english(ignore_case: true).audit([[], ["Ran"], ["ran"], ["runs"]])}" == """
+    Groups 1, 2 were wrongly merged as run:
+      Ran -> ran (lower case: Ran to ran)
+      ran -> ran
+    Groups 1, 2, 3 were wrongly merged as run:
+      Ran, ran -> run
+      runs -> run (plural: drop -s)
+    """
+}
+
+test "of nine forms of one base, only the two that share no group are wrongly merged" {
+  forms: List<Text> = ["one", "two", "three", "four", "five", "six", "seven", "eight", "nine"]
+  numbers =
+    Stemmer.with_exceptions(stemmer.english(), forms.map(form => Exception { form, base: "n" }))
+  expect "{numbers.audit([forms[..8], forms[1..]])}" == """
+    Groups 0, 1 were wrongly merged as n:
+      one -> n (exception: one to n)
+      nine -> n (exception: nine to n)
+    """
 }
 
 test "exactly the pairs with one stem and no group in common are wrongly merged" (

@@ -22,6 +22,11 @@ pub fn any_case(list: Str = "", protected: [Text] = []) -> Stemmer {
   english_with(list, protected, ignore_case: true)
 }
 
+// The English table, with the English exceptions.
+pub fn full_english(protected: [Text] = [], ignore_case: Bool = false) -> Stemmer {
+  Stemmer.with_exceptions(stemmer.english(), stemmer.english_exceptions(), protected, ignore_case)
+}
+
 // What a stemmer is made from.
 pub data Recipe {
   rules: RuleTable,
