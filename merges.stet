@@ -272,7 +272,7 @@ fn Stemmed.form_before(self, stage: Int) -> Text {
   }
 }
 
-fn Stemmed.change_in(self, stage: Int) -> Step? {
+fn Stemmed.change_in(self, stage: Int) -> read Step? {
   claim result == change_among(@trace, stage)
 
   @trace.first_where(step => step.stage == stage and step.changes_word())

@@ -13,24 +13,25 @@ pub data Part { stem: Text, words: List<Text>, rules: List<Step> }
 // another part has that stem, or would have it too but for a cause of its own.
 pub data Cause { word: Text, decision: Decision, stem_otherwise: Text }
 
-// A rule refuses a word if it has the longest matching suffix, but its condition doesn't hold.
-// A rule is in the way if its suffix keeps a shorter one from being tried, whether it fires or not,
-// and then `stem_otherwise` is the stem by a table without that rule.
-// A word is `protected` if unprotecting it is enough, `too_short` if lowering the table's minimum
-// is enough, and `protected_and_too_short` if it takes both. A protected form is just `protected`,
-// since its exception would apply at any length.
-// If an exception applied, `stem_otherwise` is the stem by a list without that pair. The decisions
-// after it were made about the base, and the last three say that the base was left alone.
-// Lowering isn't a decision. A lowered word's decisions were all made about its lower-case
-// spelling. A protected word that would otherwise be lowered is just `protected`, like a form.
+// Something that was decided about a word on the way to its stem. Each case says what reverses it.
+// Lowering isn't a decision: a lowered word's were all made about its lower-case spelling.
+// Likewise, those that follow an exception were made about its base.
 pub type Decision =
+  // The rule fired. Negate its condition.
   | fired(Step)
+  // The rule has the longest matching suffix, but its condition doesn't hold. Negate that.
   | refused(Step)
+  // The rule's suffix kept a shorter one from being tried, whether it fired or not. Take it out.
   | in_the_way(Step)
+  // Unprotect the word. That's enough at any length if it would then be lowered, or is a form.
   | protected
+  // Reduce the table's `min_letters` to the word's length.
   | too_short
+  // It takes both of those changes, and neither is enough alone.
   | protected_and_too_short
+  // Take the pair out of the list.
   | exception_applied(Exception)
+  // These are like the three for a word that's left alone, but are about a form's base.
   | base_protected
   | base_too_short
   | base_protected_and_too_short
@@ -159,33 +160,57 @@ fn Stemmer.reversals(self, stemmed: Stemmed) -> List<Cause> {
   }
 
   word = stemmed.word
-  lowered = @lowering_of(word)
-  spelling: Str = if lowered is some(lower) { lower } else { word }
-  if lowered is not none and @protects(word) {
-    return [Cause { word, decision: :protected, stem_otherwise: @stem(spelling).stem }]
+  spelling = stemmed.change_in(lowering_stage)?.replacement else word
+  if stemmed.change_in(exception_stage) is some(step) {
+    [@exception_reversal(word, step)] + @table_reversals(stemmed, step.replacement, is_base: true)
+  } else if @withheld_replacement(word, spelling) is some(replacement) {
+    [Cause { word, decision: :protected, stem_otherwise: @stem(replacement).stem }]
+  } else {
+    @table_reversals(stemmed, spelling, is_base: false)
   }
+}
 
-  var found = List<Cause>(), start = spelling
-  if @base_of(spelling) is some(base) {
-    if @protects(spelling) {
-      return [Cause { word, decision: :protected, stem_otherwise: @stem(base).stem }]
+// Without its exception, a form would go to the table as it is.
+fn Stemmer.exception_reversal(self, word: Str, step: Step) -> Cause {
+  form = step.suffix
+  Cause {
+    word,
+    decision: :exception_applied(Exception { form, base: step.replacement }),
+    stem_otherwise: if @leaves_alone(form) { form } else { @finish(form, 0) },
+  }
+}
+
+// The lower-case spelling or the base that a word would become, if protection didn't stop that.
+fn Stemmer.withheld_replacement(self, word: Str, spelling: Str) -> Text? {
+  proved require spelling == @spelling(word)
+  claim (result is not none) == @withholds(word)
+  claim if result is some(replacement) {
+    if @is_kept_from_lowering(word) {
+      replacement == lower_case(word)
+    } else {
+      @base_of(spelling) == replacement
     }
-
-    found.push(Cause {
-      word,
-      decision: :exception_applied(Exception { form: spelling, base }),
-      stem_otherwise: if @leaves_alone(spelling) { spelling } else { @finish(spelling, 0) },
-    })
-
-    start = base
   }
 
-  is_too_short = start.char_count() < @rules.min_letters
-  if why_left_alone(start != spelling, @protects(start), is_too_short) is some(decision) {
-    found.push(Cause { word, decision, stem_otherwise: @finish(start, 0) })
-    return found
+  if not @protects(spelling) { return none }
+  if @protects(word) and @lowering_of(word) is some(lower) { return lower }
+  Text(try @base_of(spelling))
+}
+
+// Lists the table's decisions about a word that reached it as `start`: either the one to leave it
+// alone, or those of each stage.
+fn Stemmer.table_reversals(self, stemmed: Stemmed, start: Str, is_base: Bool) -> List<Cause> {
+  proved require @is_right(stemmed), start == @start(stemmed.word)
+  proved require is_base == @is_swapped(stemmed.word), not @withholds(stemmed.word)
+  claim every cause in result { cause.word == stemmed.word and @is_true(cause) }
+  claim every at in 0..@rules.stages.size { @covers_removals(result, stemmed.word, at) }
+
+  word = stemmed.word
+  if why_left_alone(is_base, @protects(start), @is_too_short(start)) is some(decision) {
+    return [Cause { word, decision, stem_otherwise: @finish(start, 0) }]
   }
 
+  var found = List<Cause>()
   for at in 0..@rules.stages.size { found += @reversals_in(word, at, stemmed.form_before(at)) }
 
   found
@@ -341,7 +366,6 @@ pub spec fn Stemmer.is_true(self, cause: Cause) -> Bool {
   Cause { word, stem_otherwise, .. } = cause
   spelling = @spelling(word)
   start = @start(word)
-  is_kept_from_lowering = @ignore_case and @protects(word) and lower_case(word) != word
   match cause.decision {
     :fired(step) => @is_tried(step, word)
       and @rules.stages[step.stage].choice(@form_at(word, step.stage), @rules.alphabet) == step.rule
@@ -354,7 +378,8 @@ pub spec fn Stemmer.is_true(self, cause: Cause) -> Bool {
       and stem_otherwise == @stem_by(@rules.negating(step.stage, step.rule), word)
     :in_the_way(step) => @is_tried(step, word)
       and stem_otherwise == @stem_by(@rules.without(step.stage, step.rule), word)
-    :protected if is_kept_from_lowering => stem_otherwise == @stem_by(@rules, lower_case(word))
+    :protected if @is_kept_from_lowering(word) =>
+      stem_otherwise == @stem_by(@rules, lower_case(word))
     :protected => @protects(spelling)
       and stem_otherwise
         == if @base_of(spelling) is some(base) {
@@ -367,7 +392,7 @@ pub spec fn Stemmer.is_true(self, cause: Cause) -> Bool {
       and spelling.char_count() < @rules.min_letters
       and stem_otherwise == @stem_by(@rules.admitting(spelling), word)
     :protected_and_too_short => @protects(spelling)
-      and not is_kept_from_lowering
+      and not @is_kept_from_lowering(word)
       and @base_of(spelling) is none
       and spelling.char_count() < @rules.min_letters
       and stem_otherwise == @rules.admitting(spelling).unprotected_stem(spelling)
@@ -386,6 +411,10 @@ pub spec fn Stemmer.is_true(self, cause: Cause) -> Bool {
       and start.char_count() < @rules.min_letters
       and stem_otherwise == @rules.admitting(start).unprotected_stem(start)
   }
+}
+
+spec fn Stemmer.is_kept_from_lowering(self, word: Str) -> Bool {
+  @ignore_case and @protects(word) and lower_case(word) != word
 }
 
 // Whether the step names a rule of the table, which has the longest suffix for this word, or for

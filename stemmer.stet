@@ -280,9 +280,9 @@ fn Stemmer.lowering_of(self, word: Str) -> Text? {
   if lower == word { none } else { lower }
 }
 
-fn Stemmer.leaves_alone(self, word: Str) -> Bool {
-  @protects(word) or word.char_count() < @rules.min_letters
-}
+fn Stemmer.is_too_short(self, word: Str) -> Bool { word.char_count() < @rules.min_letters }
+
+fn Stemmer.leaves_alone(self, word: Str) -> Bool { @protects(word) or @is_too_short(word) }
 
 // Sorts steps as the reports list them: lowerings by their words, exceptions in their list's order,
 // and then rules in the table's. Text sorts by its UTF-8 bytes, and so by its code points.

@@ -13,6 +13,12 @@ spec fn Stemmer.covers_removal(self, causes: [Cause], word: Str, at: Int, rule: 
     or any cause in causes { cause.blames(at, rule) and cause.stem_otherwise == stem }
 }
 
+// Whether protection keeps the word from being lowered, or from being replaced by its base.
+spec fn Stemmer.withholds(self, word: Str) -> Bool {
+  @is_kept_from_lowering(word)
+    or (@protects(@spelling(word)) and @base_of(@spelling(word)) is not none)
+}
+
 spec fn Stemmer.is_about_one_of(self, cause: Cause, members: [Stemmed]) -> Bool {
   @is_true(cause) and any member in members {
     member.word == cause.word and member.stem != cause.stem_otherwise
