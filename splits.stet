@@ -78,6 +78,7 @@ fn Stemmer.part_of(self, stem: Str, family: [Stemmed]) -> Part {
   Part { stem, words: family.map(member => member.word), rules }
 }
 
+// Lists the decisions whose reversal would bring a word to a stem that another part can reach too.
 fn Stemmer.causes(self, members: [Stemmed]) -> List<Cause> {
   proved require every member in members { @is_right(member) }
   claim every cause in result { @is_about_one_of(cause, members) }
@@ -89,62 +90,49 @@ fn Stemmer.causes(self, members: [Stemmed]) -> List<Cause> {
     every second in members { @names_exception(result, first.word, second.word) }
   }
 
-  // For each stem that's at most one decision away, the stems of the parts that can reach it.
-  var reached_from = Map<Text, Set<Text>>(), candidates = List<Cause>()
+  var candidates = Candidates {}
   for done, member in members {
-    invariant every cause in candidates {
-      @is_about_one_of(cause, members) and reached_from.has(cause.stem_otherwise)
-    }
+    invariant every cause in candidates.causes { @is_about_one_of(cause, members) }
+    invariant every earlier in members[..done] { @is_noted(earlier, candidates) }
 
-    invariant every earlier in members[..done] { @is_noted(earlier, candidates, reached_from) }
-    invariant every earlier in members[..done] {
-      @is_exception_noted(earlier, candidates, reached_from)
-    }
-
-    spec listed = candidates
-    spec reached = reached_from
-    reached_from.get_or_insert(member.stem, Set()).add(member.stem)
-    reversals = @reversals(member)
-    for seen, candidate in reversals {
-      invariant every cause in candidates {
-        @is_about_one_of(cause, members) and reached_from.has(cause.stem_otherwise)
-      }
-
-      invariant every cause in listed { candidates.has(cause) }
-      invariant every stem: Text {
-        every origin: Text {
-          if reaches(reached, origin, stem) { reaches(reached_from, origin, stem) }
-        }
-      }
-
-      invariant reaches(reached_from, member.stem, member.stem)
-      invariant every cause in reversals[..seen] {
-        cause.stem_otherwise == member.stem
-          or (candidates.has(cause) and reaches(reached_from, member.stem, cause.stem_otherwise))
-      }
-
-      if candidate.stem_otherwise == member.stem { continue }
-      reached_from.get_or_insert(candidate.stem_otherwise, Set()).add(member.stem)
-      candidates.push(candidate)
-    }
-
-    // These steps keep the search for this proof short.
-    prove every earlier in members[..done] { @is_noted(earlier, candidates, reached_from) }
-    prove @is_noted(member, candidates, reached_from)
+    candidates.add(member.stem, @reversals(member))
   }
 
-  causes = candidates.filter(candidate => reached_from[candidate.stem_otherwise].size > 1)
-  prove keeps_shared_stems(causes, candidates, reached_from)
-  prove every first in members {
-    every second in members {
-      @names_obstacles(causes, first.word, second.word)
-        and @names_exception(causes, first.word, second.word)
-    }
-  } by {
-    noted_are_named(self, first, second, causes, candidates, reached_from)
-  }
-
+  spec noted = candidates
+  causes = candidates.reached_by_two_parts()
+  proof all_noted_are_named(self, members, causes, noted)
   causes
+}
+
+// The decisions whose reversal would change a word's stem, for the words of one split.
+type Candidates {
+  causes: List<Cause> = [],
+  // For each stem that's at most one decision away, the stems of the parts that can reach it.
+  reached_from: Map<Text, Set<Text>> = Map(),
+}
+  claim every cause in @causes { @reached_from.has(cause.stem_otherwise) }
+
+// Adds the decisions about a word that has this stem now.
+fn Candidates.add(edit self, stem: Str, take reversals: List<Cause>) {
+  claim @has_added(old self, stem, old reversals)
+
+  @reached_from.get_or_insert(stem, Set()).add(stem)
+  for done, cause in take reversals {
+    invariant @has_added(old self, stem, (old reversals)[..done])
+
+    if cause.stem_otherwise == stem { continue }
+    @reached_from.get_or_insert(cause.stem_otherwise, Set()).add(stem)
+    @causes.push(cause)
+  }
+}
+
+fn Candidates.reached_by_two_parts(take self) -> List<Cause> {
+  claim every cause in result { (old @causes).has(cause) }
+  claim (old self).has_shared_stems_in(result)
+
+  var kept = take @causes
+  kept.retain(cause => @reached_from[cause.stem_otherwise].size > 1)
+  kept
 }
 
 // Lists each decision that was made about a word, with the stem that its opposite leads to.

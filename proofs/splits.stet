@@ -25,57 +25,88 @@ spec fn Stemmer.is_about_one_of(self, cause: Cause, members: [Stemmed]) -> Bool 
   }
 }
 
-spec fn reaches(reached_from: Map<Text, Set<Text>>, origin: Str, stem: Str) -> Bool {
-  reached_from.get(stem) is some(origins) and origins.has(origin)
+spec fn Candidates.reaches(self, origin: Str, stem: Str) -> Bool {
+  @reached_from.get(stem) is some(origins) and origins.has(origin)
+}
+
+// Whether these are the earlier candidates, and those of the reversals that lead away from `stem`.
+spec fn Candidates.has_added(self, earlier: Candidates, stem: Str, reversals: [Cause]) -> Bool {
+  (every cause in @causes {
+    earlier.causes.has(cause) or (reversals.has(cause) and cause.stem_otherwise != stem)
+  })
+    and (every cause in earlier.causes { @causes.has(cause) })
+    and (every origin: Text {
+      every other: Text {
+        if earlier.reaches(origin, other) { @reaches(origin, other) }
+      }
+    })
+    and @reaches(stem, stem)
+    and every cause in reversals {
+      cause.stem_otherwise == stem or (@causes.has(cause) and @reaches(stem, cause.stem_otherwise))
+    }
+}
+
+// Whether the candidates have what taking out any one rule or exception would do to the member.
+spec fn Stemmer.is_noted(self, member: Stemmed, candidates: Candidates) -> Bool {
+  candidates.reaches(member.stem, member.stem)
+    and @are_rules_noted(member, candidates)
+    and @is_exception_noted(member, candidates)
 }
 
 // Whether each stem that the member would get without some rule is a candidate's, and is recorded
 // as within its reach.
-spec fn Stemmer.is_noted(
-  self,
-  member: Stemmed,
-  candidates: [Cause],
-  reached_from: Map<Text, Set<Text>>,
-) -> Bool {
-  reaches(reached_from, member.stem, member.stem) and every at, stage in @rules.stages {
+spec fn Stemmer.are_rules_noted(self, member: Stemmed, candidates: Candidates) -> Bool {
+  every at, stage in @rules.stages {
     every rule in 0..stage.rules.size {
       stem = @stem_by(@rules.without(at, rule), member.word)
-      stem == member.stem or any cause in candidates {
+      stem == member.stem or any cause in candidates.causes {
         cause.word == member.word
           and cause.blames(at, rule)
           and cause.stem_otherwise == stem
-          and reaches(reached_from, member.stem, cause.stem_otherwise)
+          and candidates.reaches(member.stem, cause.stem_otherwise)
       }
     }
   }
 }
 
 // The same, for the stem that the member would get without its exception.
-spec fn Stemmer.is_exception_noted(
-  self,
-  member: Stemmed,
-  candidates: [Cause],
-  reached_from: Map<Text, Set<Text>>,
-) -> Bool {
+spec fn Stemmer.is_exception_noted(self, member: Stemmed, candidates: Candidates) -> Bool {
   stem = @regular_stem(@rules, @spelling(member.word))
-  stem == member.stem or any cause in candidates {
+  stem == member.stem or any cause in candidates.causes {
     cause.word == member.word
       and cause.decision is :exception_applied(_)
       and cause.stem_otherwise == stem
-      and reaches(reached_from, member.stem, cause.stem_otherwise)
+      and candidates.reaches(member.stem, cause.stem_otherwise)
   }
 }
 
-// Whether the causes have each candidate whose stem is within reach of two parts.
-spec fn keeps_shared_stems(
-  causes: [Cause],
-  candidates: [Cause],
-  reached_from: Map<Text, Set<Text>>,
-) -> Bool {
-  every cause in candidates {
-    if reached_from.get(cause.stem_otherwise) is some(origins) and origins.size > 1 {
-      causes.has(cause)
+// Whether `kept` has each candidate whose stem is within reach of two parts.
+spec fn Candidates.has_shared_stems_in(self, kept: [Cause]) -> Bool {
+  every cause in @causes {
+    if @reached_from.get(cause.stem_otherwise) is some(origins) and origins.size > 1 {
+      kept.has(cause)
     }
+  }
+}
+
+proof fn all_noted_are_named(
+  stemmer: Stemmer,
+  members: [Stemmed],
+  causes: [Cause],
+  candidates: Candidates,
+) {
+  require every member in members {
+    stemmer.is_right(member) and stemmer.is_noted(member, candidates)
+  }
+
+  require candidates.has_shared_stems_in(causes)
+  claim every first in members {
+    every second in members {
+      stemmer.names_obstacles(causes, first.word, second.word)
+        and stemmer.names_exception(causes, first.word, second.word)
+    }
+  } by {
+    noted_are_named(stemmer, first, second, causes, candidates)
   }
 }
 
@@ -85,22 +116,19 @@ proof fn noted_are_named(
   first: Stemmed,
   second: Stemmed,
   causes: [Cause],
-  candidates: [Cause],
-  reached_from: Map<Text, Set<Text>>,
+  candidates: Candidates,
 ) {
   require first.stem == stemmer.stem_by(stemmer.rules, first.word)
   require second.stem == stemmer.stem_by(stemmer.rules, second.word)
-  require stemmer.is_noted(first, candidates, reached_from),
-    stemmer.is_noted(second, candidates, reached_from)
-  require stemmer.is_exception_noted(first, candidates, reached_from)
-  require keeps_shared_stems(causes, candidates, reached_from)
+  require stemmer.is_noted(first, candidates), stemmer.is_noted(second, candidates)
+  require candidates.has_shared_stems_in(causes)
   claim stemmer.names_obstacles(causes, first.word, second.word)
   claim stemmer.names_exception(causes, first.word, second.word)
 
-  prove every cause in candidates {
+  prove every cause in candidates.causes {
     if first.stem != second.stem
-        and reaches(reached_from, first.stem, cause.stem_otherwise)
-        and reaches(reached_from, second.stem, cause.stem_otherwise) {
+        and candidates.reaches(first.stem, cause.stem_otherwise)
+        and candidates.reaches(second.stem, cause.stem_otherwise) {
       causes.has(cause)
     }
   }
