@@ -73,9 +73,9 @@ fn Stemmer.wrong_merges(self, groups: [List<Text>]) -> List<WrongMerge> {
     }
 
     proof branches_differ(self, merge)
-    wrong = wrong_part(merge, groups_of) else continue
-    proof part_is_true(self, wrong.merge, merge)
-    proof part_is_wrong(wrong, groups, groups_of)
+    wrong = cut_to_wronged(merge, groups_of) else continue
+    proof cut_merge_is_true(self, wrong.merge, merge)
+    proof cut_merge_is_wrong(wrong, groups, groups_of)
     found.push(wrong)
   }
 
@@ -120,14 +120,14 @@ fn groups_by_word(groups: [List<Text>]) -> Map<Text, List<Size>> {
   groups_of
 }
 
-fn wrong_part(merge: Merge, groups_of: Map<Text, List<Size>>) -> WrongMerge? {
+fn cut_to_wronged(merge: Merge, groups_of: Map<Text, List<Size>>) -> WrongMerge? {
   proved require have_different_forms(merge.branches), are_in_order(groups_of)
   proved require every branch in merge.branches {
     every word in branch.words { groups_of.has(word) }
   }
 
   claim if result is some(wrong) {
-    is_part_of(wrong.merge, merge) and has_only_strangers(wrong, groups_of)
+    is_merge_cut_from(wrong.merge, merge) and has_only_strangers(wrong, groups_of)
   }
 
   claim every first: Text {

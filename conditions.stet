@@ -45,8 +45,8 @@ pub fn Condition.holds(self, letters: Str, alphabet: Alphabet) -> Bool {
 
 // `previous` is the sound of the letter before this one, or none at the start of a word.
 fn Alphabet.sound(self, letter: Char, previous: Sound?) -> Sound {
-  if is_among(letter, @vowels) { return :vowel }
-  if previous == :consonant and is_among(letter, @semivowels) { :vowel } else { :consonant }
+  if is_one_of(letter, @vowels) { return :vowel }
+  if previous == :consonant and is_one_of(letter, @semivowels) { :vowel } else { :consonant }
 }
 
 fn Alphabet.has_vowel(self, letters: Str) -> Bool {
@@ -113,7 +113,7 @@ fn ends_in_one_of(letters: Str, choices: Str) -> Bool {
   claim result == (utf8_chars(letters).last() is some(last) and utf8_chars(choices).has(last))
 
   var rest = letters
-  pop_letter(edit rest) is some(last) and is_among(last, choices)
+  pop_letter(edit rest) is some(last) and is_one_of(last, choices)
 }
 
 fn ends_doubled(letters: Str) -> Bool {
@@ -135,7 +135,7 @@ inline fn pop_letter(edit letters: Str) -> Char? {
   last
 }
 
-fn is_among(letter: Char, choices: Str) -> Bool {
+fn is_one_of(letter: Char, choices: Str) -> Bool {
   claim result == utf8_chars(choices).has(Int(letter))
 
   for choice in choices.chars {

@@ -1,15 +1,15 @@
 // English words that Porter's rules don't bring to their base's stem.
 part of stemmer
 
-// The common irregular verbs and plurals, for `Stemmer.with_exceptions`. It's a plain list, so a
-// caller can add pairs or take them out.
+// The common verb forms and plurals that the English table misses, for `Stemmer.with_exceptions`.
+// It's a plain list, so a caller can add pairs or take them out.
 //
 // It leaves out a form that's commonly another word too, such as "left", "saw", "found", "rose",
 // "leaves" or "lives", and one that gets its base's stem from the English table anyway. It takes
 // "analyses", "calves", "halves" and "shelves" as plurals, though they can be verbs.
 pub fn english_exceptions() -> List<Exception> {
   var pairs = List<Exception>()
-  for line in irregular_verbs.lines() + irregular_plurals.lines() {
+  for line in verb_forms.lines() + noun_forms.lines() {
     words = line.words().list()
     base = words.first() else continue
     pairs += words[1..].map(form => Exception { form, base })
@@ -20,7 +20,7 @@ pub fn english_exceptions() -> List<Exception> {
 
 // Each line is a base, and then its forms. Some, such as "tried" and "goes", are regular, but the
 // table doesn't give them their base's stem.
-const irregular_verbs: Str = """
+const verb_forms: Str = """
   add added adding
   arise arose arisen
   awake awoke awoken
@@ -169,7 +169,7 @@ const irregular_verbs: Str = """
 
 // A form such as "womens" is a possessive that's typed with no apostrophe. Without its own pair, it
 // would stay at "women" while "women" moves to "woman".
-const irregular_plurals: Str = """
+const noun_forms: Str = """
   alumnus alumni
   analysis analyses
   appendix appendices

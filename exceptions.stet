@@ -1,4 +1,4 @@
-// Irregular words, and the lists of them that a stemmer accepts.
+// Exceptions to the rules, and the lists of them that a stemmer accepts.
 
 import unicode
 

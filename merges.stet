@@ -118,7 +118,7 @@ fn Stemmer.find_merges(self, words: Set<Text>) -> List<Merge> {
   for word in words {
     invariant every stem, family in by_stem {
       every member in family {
-        @is_right(member) and member.stem == stem and words.has(member.word)
+        @has_true_trace(member) and member.stem == stem and words.has(member.word)
       }
     }
 
@@ -150,7 +150,10 @@ fn Stemmer.find_merges(self, words: Set<Text>) -> List<Merge> {
 // Takes words with one stem, and returns their merges from the first stage to the last. It works
 // back from the stem, since a word may pass through a protected word's form without staying there.
 fn Stemmer.merges_of_family(self, family: [Stemmed]) -> List<Merge> {
-  proved require every member in family { @is_right(member) and member.stem == family[0].stem }
+  proved require every member in family {
+    @has_true_trace(member) and member.stem == family[0].stem
+  }
+
   claim every merge in result { @is_merge_of(merge, family) }
   claim lists_every_pair(result, family)
 
@@ -200,7 +203,7 @@ fn Stemmer.group_by_form(
   cluster: [Size],
   stage: StageNumber,
 ) -> Map<Text, List<Size>> {
-  proved require every member in family { @is_right(member) }
+  proved require every member in family { @has_true_trace(member) }
   proved require stage < @rules.stages.size, @is_cluster(cluster, family, stage + 1)
   claim @is_grouping(result, family, cluster, stage)
   claim every _, members in result { @is_cluster(members, family, stage) }
@@ -225,7 +228,7 @@ fn Stemmer.merge_of(
   stage: StageNumber,
   by_form: Map<Text, List<Size>>,
 ) -> Merge {
-  proved require every member in family { @is_right(member) }
+  proved require every member in family { @has_true_trace(member) }
   proved require stage < @rules.stages.size, @is_cluster(cluster, family, stage + 1)
   proved require @is_grouping(by_form, family, cluster, stage), by_form.size > 1
   claim @is_merge_of(result, family)

@@ -26,7 +26,7 @@ pub spec fn Stemmer.spelling(self, word: Str) -> Str {
 pub spec fn Stemmer.is_lowered(self, word: Str) -> Bool { @spelling(word) != word }
 
 // Whether an exception applies to the word's spelling.
-pub spec fn Stemmer.is_swapped(self, word: Str) -> Bool {
+pub spec fn Stemmer.has_exception(self, word: Str) -> Bool {
   @base_of(@spelling(word)) is not none and not @protects(@spelling(word))
 }
 
@@ -89,7 +89,7 @@ pub spec fn RuleTable.admitting(self, word: Str) -> RuleTable {
 }
 
 // Whether the stem is right, and the trace gives the right form and rule at every stage.
-spec fn Stemmer.is_right(self, stemmed: Stemmed) -> Bool {
+spec fn Stemmer.has_true_trace(self, stemmed: Stemmed) -> Bool {
   traces.fits(stemmed.word, stemmed.trace)
     and stemmed.stem == @form_at(stemmed.word, @rules.stages.size)
     and every stage in lowering_stage..=@rules.stages.size {
@@ -118,17 +118,20 @@ spec fn change_among(trace: [Step], stage: Int) -> Step? {
 // exception that applies to it.
 spec fn Stemmer.is_fired(self, step: Step, form: [u8]) -> Bool {
   if step.stage == lowering_stage {
-    return step.suffix == form and @is_lowering(step, step.suffix)
+    return step.suffix == form and @is_lowering_of(step, step.suffix)
   }
 
-  if step.stage == exception_stage { return step.suffix == form and @is_swap(step, step.suffix) }
+  if step.stage == exception_stage {
+    return step.suffix == form and @is_exception_of(step, step.suffix)
+  }
+
   step.stage < @rules.stages.size
     and is_step_of(step, @rules.stages[step.stage])
     and @rules.stages[step.stage].choice(form, @rules.alphabet) == step.rule
 }
 
 // Whether the step names the lowering of this word.
-pub spec fn Stemmer.is_lowering(self, step: Step, word: Str) -> Bool {
+pub spec fn Stemmer.is_lowering_of(self, step: Step, word: Str) -> Bool {
   @is_lowered(word)
     and step.stage == lowering_stage
     and step.rule == 0
@@ -138,7 +141,7 @@ pub spec fn Stemmer.is_lowering(self, step: Step, word: Str) -> Bool {
 }
 
 // Whether the step names the exception that applies to this spelling.
-pub spec fn Stemmer.is_swap(self, step: Step, spelling: Str) -> Bool {
+pub spec fn Stemmer.is_exception_of(self, step: Step, spelling: Str) -> Bool {
   not @protects(spelling)
     and step.stage == exception_stage
     and step.rule == 0

@@ -80,7 +80,7 @@ fn Stemmer.part_of(self, stem: Str, family: [Stemmed]) -> Part {
 
 // Lists the decisions whose reversal would bring a word to a stem that another part can reach too.
 fn Stemmer.causes(self, members: [Stemmed]) -> List<Cause> {
-  proved require every member in members { @is_right(member) }
+  proved require every member in members { @has_true_trace(member) }
   claim every cause in result { @is_about_one_of(cause, members) }
   claim every first in members {
     every second in members { @names_obstacles(result, first.word, second.word) }
@@ -137,10 +137,10 @@ fn Candidates.reached_by_two_parts(take self) -> List<Cause> {
 
 // Lists each decision that was made about a word, with the stem that its opposite leads to.
 fn Stemmer.reversals(self, stemmed: Stemmed) -> List<Cause> {
-  proved require @is_right(stemmed)
-  claim every cause in result { cause.word == stemmed.word and @is_true(cause) }
+  proved require @has_true_trace(stemmed)
+  claim every cause in result { cause.word == stemmed.word and @is_true_cause(cause) }
   claim every at in 0..@rules.stages.size { @covers_removals(result, stemmed.word, at) }
-  claim if @is_swapped(stemmed.word) {
+  claim if @has_exception(stemmed.word) {
     any cause in result {
       cause.decision is :exception_applied(_)
         and cause.stem_otherwise == @regular_stem(@rules, @spelling(stemmed.word))
@@ -164,7 +164,7 @@ fn Stemmer.exception_reversal(self, word: Str, step: Step) -> Cause {
   Cause {
     word,
     decision: :exception_applied(Exception { form, base: step.replacement }),
-    stem_otherwise: if @leaves_alone(form) { form } else { @finish(form, 0) },
+    stem_otherwise: if @is_protected_or_too_short(form) { form } else { @finish(form, 0) },
   }
 }
 
@@ -188,9 +188,9 @@ fn Stemmer.withheld_replacement(self, word: Str, spelling: Str) -> Text? {
 // Lists the table's decisions about a word that reached it as `start`: either the one to leave it
 // alone, or those of each stage.
 fn Stemmer.table_reversals(self, stemmed: Stemmed, start: Str, is_base: Bool) -> List<Cause> {
-  proved require @is_right(stemmed), start == @start(stemmed.word)
-  proved require is_base == @is_swapped(stemmed.word), not @withholds(stemmed.word)
-  claim every cause in result { cause.word == stemmed.word and @is_true(cause) }
+  proved require @has_true_trace(stemmed), start == @start(stemmed.word)
+  proved require is_base == @has_exception(stemmed.word), not @withholds(stemmed.word)
+  claim every cause in result { cause.word == stemmed.word and @is_true_cause(cause) }
   claim every at in 0..@rules.stages.size { @covers_removals(result, stemmed.word, at) }
 
   word = stemmed.word
@@ -217,7 +217,7 @@ table why_left_alone(is_base: Bool, is_protected: Bool, is_too_short: Bool) -> D
 // Lists the decisions of one stage, which the word reached as `form`.
 fn Stemmer.reversals_in(self, word: Str, at: Size, form: Str) -> List<Cause> {
   proved require at < @rules.stages.size, not @is_left_alone(word), form == @form_at(word, at)
-  claim every cause in result { cause.word == word and @is_true(cause) }
+  claim every cause in result { cause.word == word and @is_true_cause(cause) }
   claim @covers_removals(result, word, at)
 
   contenders = @indexed[at].contenders(form)
@@ -248,7 +248,7 @@ fn Stemmer.reversals_in(self, word: Str, at: Size, form: Str) -> List<Cause> {
 fn Stemmer.negations(self, word: Str, at: Size, form: Str, contenders: [Size]) -> List<Cause> {
   proved require at < @rules.stages.size, not @is_left_alone(word), form == @form_at(word, at)
   proved require @rules.stages[at].lists_contenders(contenders, form)
-  claim every cause in result { cause.word == word and @is_true(cause) }
+  claim every cause in result { cause.word == word and @is_true_cause(cause) }
   claim every cause in result {
     any rule in contenders { cause.blames(at, rule) }
   }
@@ -262,7 +262,7 @@ fn Stemmer.negations(self, word: Str, at: Size, form: Str, contenders: [Size]) -
   stage = @rules.stages[at]
   var found = List<Cause>()
   for done, rule in contenders {
-    invariant every cause in found { cause.word == word and @is_true(cause) }
+    invariant every cause in found { cause.word == word and @is_true_cause(cause) }
     invariant every earlier in contenders[..done] {
       not stage.rules[earlier].is_met_by(form, @rules.alphabet)
     }
@@ -340,7 +340,7 @@ spec fn have_different_stems(parts: [Part]) -> Bool { parts.all_distinct(part =>
 // Whether each cause is true, is about a word of the group, and would change that word's stem.
 pub spec fn Stemmer.has_true_causes(self, split: Split, words: [Text]) -> Bool {
   every cause in split.causes {
-    @is_true(cause)
+    @is_true_cause(cause)
       and words.has(cause.word)
       and cause.stem_otherwise != @stem_by(@rules, cause.word)
   }
@@ -348,7 +348,7 @@ pub spec fn Stemmer.has_true_causes(self, split: Split, words: [Text]) -> Bool {
 
 // Whether the decision was made about the word's spelling, and reversing it, with no other change
 // to the table, the exceptions or the protected words, gives the word the cause's stem.
-pub spec fn Stemmer.is_true(self, cause: Cause) -> Bool {
+pub spec fn Stemmer.is_true_cause(self, cause: Cause) -> Bool {
   opaque
 
   Cause { word, stem_otherwise, .. } = cause
@@ -384,17 +384,17 @@ pub spec fn Stemmer.is_true(self, cause: Cause) -> Bool {
       and @base_of(spelling) is none
       and spelling.char_count() < @rules.min_letters
       and stem_otherwise == @rules.admitting(spelling).unprotected_stem(spelling)
-    :exception_applied(pair) => @is_swapped(word)
+    :exception_applied(pair) => @has_exception(word)
       and pair.form == spelling
       and pair.base == start
       and stem_otherwise == @regular_stem(@rules, spelling)
     :base_protected =>
-      @is_swapped(word) and @protects(start) and stem_otherwise == @rules.unprotected_stem(start)
-    :base_too_short => @is_swapped(word)
+      @has_exception(word) and @protects(start) and stem_otherwise == @rules.unprotected_stem(start)
+    :base_too_short => @has_exception(word)
       and not @protects(start)
       and start.char_count() < @rules.min_letters
       and stem_otherwise == @stem_by(@rules.admitting(start), word)
-    :base_protected_and_too_short => @is_swapped(word)
+    :base_protected_and_too_short => @has_exception(word)
       and @protects(start)
       and start.char_count() < @rules.min_letters
       and stem_otherwise == @rules.admitting(start).unprotected_stem(start)

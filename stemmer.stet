@@ -5,7 +5,7 @@ pub module
 // Most claims are about calls that return, so a panic would get past them.
 must only panic explicitly
 
-part audit, english, english_exceptions, merges, model, splits, wording
+part audit, english, english_exceptions, merges, model, old_names, splits, wording
 part proofs/audit, proofs/merges, proofs/model, proofs/splits
 
 import unicode
@@ -40,11 +40,11 @@ pub type Stemmer {
   pub readonly ignore_case: Bool,
   indexed: List<IndexedStage>,
   protected: Set<Text>,
-  irregular: ExceptionIndex,
+  exception_index: ExceptionIndex,
 }
   claim @indexed.size == @rules.stages.size
   claim every at, indexed in @indexed { identical(indexed.stage, @rules.stages[at]) }
-  claim if @ignore_case { @irregular.is_in_lower_case() }
+  claim if @ignore_case { @exception_index.is_in_lower_case() }
 
 // A word, its stem, and the steps on the way: any lowering, any exception, and then the rules that
 // fired.
@@ -67,7 +67,7 @@ pub fn Stemmer.new(
     ignore_case,
     indexed,
     protected: Set.of(protected),
-    irregular: ExceptionIndex.empty(),
+    exception_index: ExceptionIndex.empty(),
   }
 }
 
@@ -103,22 +103,22 @@ pub fn Stemmer.with_exceptions(
 
   Stemmer {
     ..Stemmer(rules, protected, ignore_case),
-    irregular: ExceptionIndex(pairs, ignore_case),
+    exception_index: ExceptionIndex(pairs, ignore_case),
   }
 }
 
 pub fn Stemmer.protects(self, word: Str) -> Bool { @protected.has(word) }
 
 // The exceptions in their list's order, with no repeats.
-pub fn Stemmer.exceptions(self) -> List<Exception> { @irregular.pairs() }
+pub fn Stemmer.exceptions(self) -> List<Exception> { @exception_index.pairs() }
 
 // The base that the exceptions give a form, whether or not the form is protected.
-pub fn Stemmer.base_of(self, word: Str) -> Str? { @irregular.base_of(word) }
+pub fn Stemmer.base_of(self, word: Str) -> Str? { @exception_index.base_of(word) }
 
 // Case matters, unless the stemmer was made with `ignore_case`.
 pub fn Stemmer.stem(self, word: Str) -> Stemmed {
   claim result.word == word and result.stem == @stem_by(@rules, word)
-  claim @is_right(result)
+  claim @has_true_trace(result)
   claim traces.fits(word, result.trace) and traces.replayed(word, result.trace) == result.stem
   claim if not word.is_empty() { not result.stem.is_empty() }
   claim every at in 1..result.trace.size { result.trace[at - 1].stage < result.trace[at].stage }
@@ -142,7 +142,7 @@ pub fn Stemmer.stem(self, word: Str) -> Stemmed {
 
   prove stem == @start(word) and @is_opening(trace, word)
   proof opening_gives_forms(self, word, trace)
-  if @leaves_alone(stem) { return Stemmed { word, stem, trace } }
+  if @is_protected_or_too_short(stem) { return Stemmed { word, stem, trace } }
 
   for at, stage in @indexed {
     invariant traces.fits(word, trace) and traces.replayed(word, trace) == stem
@@ -282,13 +282,15 @@ fn Stemmer.lowering_of(self, word: Str) -> Text? {
 
 fn Stemmer.is_too_short(self, word: Str) -> Bool { word.char_count() < @rules.min_letters }
 
-fn Stemmer.leaves_alone(self, word: Str) -> Bool { @protects(word) or @is_too_short(word) }
+fn Stemmer.is_protected_or_too_short(self, word: Str) -> Bool {
+  @protects(word) or @is_too_short(word)
+}
 
 // Sorts steps as the reports list them: lowerings by their words, exceptions in their list's order,
 // and then rules in the table's. Text sorts by its UTF-8 bytes, and so by its code points.
 fn Stemmer.rank(self, step: Step) -> (Int, Int, Str) {
   if not step.is_exception() { return (step.stage, step.rule, step.suffix) }
-  place = @irregular.rank_of(step.suffix) else panic("a step's exception isn't in the list")
+  place = @exception_index.rank_of(step.suffix) else panic("a step's exception isn't in the list")
   (step.stage, place, step.suffix)
 }
 
@@ -321,12 +323,12 @@ pub spec fn Stemmer.follows_rules(self, word: Str, trace: [Step], count: Int) ->
 // Whether a trace is just the word's lowering, if it's lowered, and its exception, if one applies.
 pub spec fn Stemmer.is_opening(self, trace: [Step], word: Str) -> Bool {
   trace.size == @opening_size(word)
-    and (not @is_lowered(word) or @is_lowering(trace[0], word))
-    and (not @is_swapped(word) or @is_swap(trace[trace.size - 1], @spelling(word)))
+    and (not @is_lowered(word) or @is_lowering_of(trace[0], word))
+    and (not @has_exception(word) or @is_exception_of(trace[trace.size - 1], @spelling(word)))
 }
 
 pub spec fn Stemmer.opening_size(self, word: Str) -> Int {
-  (if @is_lowered(word) { 1 } else { 0 }) + (if @is_swapped(word) { 1 } else { 0 })
+  (if @is_lowered(word) { 1 } else { 0 }) + (if @has_exception(word) { 1 } else { 0 })
 }
 
 spec fn is_step_of(step: Step, stage: Stage) -> Bool {

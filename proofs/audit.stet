@@ -85,7 +85,7 @@ spec fn are_wronged(
   count <= merge.branches.size
     and (every kept in branches {
       any at in 0..count {
-        is_cut_from(kept, merge.branches[at])
+        is_branch_cut_from(kept, merge.branches[at])
           and every word in kept.words { is_wronged(word, merge, at, groups_of) }
       }
     })
@@ -100,20 +100,20 @@ spec fn are_wronged(
     }
 }
 
-spec fn is_cut_from(kept: Branch, branch: Branch) -> Bool {
+spec fn is_branch_cut_from(kept: Branch, branch: Branch) -> Bool {
   kept.form == branch.form
     and kept.rule == branch.rule
     and not kept.words.is_empty()
     and every word in kept.words { branch.words.has(word) }
 }
 
-spec fn is_part_of(part: Merge, merge: Merge) -> Bool {
-  part.form == merge.form
-    and part.stem == merge.stem
-    and part.branches.size >= 2
-    and have_different_forms(part.branches)
-    and every kept in part.branches {
-      any branch in merge.branches { is_cut_from(kept, branch) }
+spec fn is_merge_cut_from(cut: Merge, merge: Merge) -> Bool {
+  cut.form == merge.form
+    and cut.stem == merge.stem
+    and cut.branches.size >= 2
+    and have_different_forms(cut.branches)
+    and every kept in cut.branches {
+      any branch in merge.branches { is_branch_cut_from(kept, branch) }
     }
 }
 
@@ -191,12 +191,16 @@ proof fn branches_differ(stemmer: Stemmer, merge: Merge) {
   claim have_different_forms(merge.branches)
 }
 
-proof fn part_is_true(stemmer: Stemmer, part: Merge, merge: Merge) {
-  require stemmer.is_true_merge(merge), is_part_of(part, merge)
-  claim stemmer.is_true_merge(part)
+proof fn cut_merge_is_true(stemmer: Stemmer, cut: Merge, merge: Merge) {
+  require stemmer.is_true_merge(merge), is_merge_cut_from(cut, merge)
+  claim stemmer.is_true_merge(cut)
 }
 
-proof fn part_is_wrong(wrong: WrongMerge, groups: [List<Text>], groups_of: Map<Text, List<Size>>) {
+proof fn cut_merge_is_wrong(
+  wrong: WrongMerge,
+  groups: [List<Text>],
+  groups_of: Map<Text, List<Size>>,
+) {
   require is_index(groups_of, groups, groups.size), has_only_strangers(wrong, groups_of)
   claim wrong.is_wrong(groups)
 

@@ -2,7 +2,7 @@
 part of stemmer
 
 // Whether the trace gives the right form and step for lowering and for the exceptions.
-spec fn Stemmer.opens_right(self, trace: [Step], word: Str) -> Bool {
+spec fn Stemmer.has_true_opening(self, trace: [Step], word: Str) -> Bool {
   steps_before(trace, lowering_stage).is_empty()
     and traces.replayed(word, steps_before(trace, exception_stage)) == @spelling(word)
     and @is_change(change_among(trace, lowering_stage), lowering_stage, word, @spelling(word))
@@ -19,7 +19,7 @@ proof fn opening_gives_forms(stemmer: Stemmer, word: Str, trace: [Step]) {
   require stemmer.is_opening(trace, word)
   claim every step in trace { step.stage < 0 }
   claim traces.replayed(word, trace) == stemmer.start(word)
-  claim stemmer.opens_right(trace, word)
+  claim stemmer.has_true_opening(trace, word)
 }
 
 // A trace that follows the rules gives the right form and rule at every stage.
@@ -27,7 +27,7 @@ proof fn trace_gives_forms(stemmer: Stemmer, word: Str, trace: [Step], count: In
   require stemmer.follows_rules(word, trace, count)
   decreases count
   claim every step in trace { step.stage < count }
-  claim stemmer.opens_right(trace, word)
+  claim stemmer.has_true_opening(trace, word)
   claim traces.replayed(word, trace) == stemmer.rules.run(stemmer.start(word), 0, count)
   claim every stage in 0..=count {
     traces.replayed(word, steps_before(trace, stage))

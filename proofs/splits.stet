@@ -20,7 +20,7 @@ spec fn Stemmer.withholds(self, word: Str) -> Bool {
 }
 
 spec fn Stemmer.is_about_one_of(self, cause: Cause, members: [Stemmed]) -> Bool {
-  @is_true(cause) and any member in members {
+  @is_true_cause(cause) and any member in members {
     member.word == cause.word and member.stem != cause.stem_otherwise
   }
 }
@@ -96,7 +96,7 @@ proof fn all_noted_are_named(
   candidates: Candidates,
 ) {
   require every member in members {
-    stemmer.is_right(member) and stemmer.is_noted(member, candidates)
+    stemmer.has_true_trace(member) and stemmer.is_noted(member, candidates)
   }
 
   require candidates.has_shared_stems_in(causes)
