@@ -344,13 +344,6 @@ spec fn Stemmer.is_branch(self, branch: Branch, merge: Merge, stage: Int) -> Boo
     }
 }
 
-// Whether this is the rule or exception that changes `before` in a stage, or is none and nothing
-// changed.
-spec fn Stemmer.is_change(self, rule: Step?, stage: Int, before: [u8], after: [u8]) -> Bool {
-  step = rule else return before == after
-  before != after and step.stage == stage and @is_fired(step, before)
-}
-
 // Whether two words have the same form when they reach this stage, and ever after.
 spec fn Stemmer.stay_together(self, first: Str, second: Str, stage: Int) -> Bool {
   every later in stage..=@rules.stages.size { @form_at(first, later) == @form_at(second, later) }

@@ -87,65 +87,3 @@ pub spec fn RuleTable.negating(self, stage: Int, rule: Int) -> RuleTable {
 pub spec fn RuleTable.admitting(self, word: Str) -> RuleTable {
   RuleTable { ..self, min_letters: min(@min_letters, word.char_count()) }
 }
-
-// Whether the stem is right, and the trace gives the right form and rule at every stage.
-spec fn Stemmer.has_true_trace(self, stemmed: Stemmed) -> Bool {
-  traces.fits(stemmed.word, stemmed.trace)
-    and stemmed.stem == @form_at(stemmed.word, @rules.stages.size)
-    and every stage in lowering_stage..=@rules.stages.size {
-      traces.replayed(stemmed.word, steps_before(stemmed.trace, stage))
-        == @form_at(stemmed.word, stage)
-    }
-    and every stage in lowering_stage..@rules.stages.size {
-      @is_change(
-        change_among(stemmed.trace, stage),
-        stage,
-        @form_at(stemmed.word, stage),
-        @form_at(stemmed.word, stage + 1),
-      )
-    }
-}
-
-spec fn steps_before(trace: [Step], stage: Int) -> [Step] {
-  trace[..trace.count(step => step.stage < stage)]
-}
-
-spec fn change_among(trace: [Step], stage: Int) -> Step? {
-  trace.first_where(step => step.stage == stage and step.suffix != step.replacement)
-}
-
-// Whether the step names the rule that its stage chooses for this form, or the lowering or
-// exception that applies to it.
-spec fn Stemmer.is_fired(self, step: Step, form: [u8]) -> Bool {
-  if step.stage == lowering_stage {
-    return step.suffix == form and @is_lowering_of(step, step.suffix)
-  }
-
-  if step.stage == exception_stage {
-    return step.suffix == form and @is_exception_of(step, step.suffix)
-  }
-
-  step.stage < @rules.stages.size
-    and is_step_of(step, @rules.stages[step.stage])
-    and @rules.stages[step.stage].choice(form, @rules.alphabet) == step.rule
-}
-
-// Whether the step names the lowering of this word.
-pub spec fn Stemmer.is_lowering_of(self, step: Step, word: Str) -> Bool {
-  @is_lowered(word)
-    and step.stage == lowering_stage
-    and step.rule == 0
-    and step.stage_name == "lower case"
-    and step.suffix == word
-    and step.replacement == @spelling(word)
-}
-
-// Whether the step names the exception that applies to this spelling.
-pub spec fn Stemmer.is_exception_of(self, step: Step, spelling: Str) -> Bool {
-  not @protects(spelling)
-    and step.stage == exception_stage
-    and step.rule == 0
-    and step.stage_name == "exception"
-    and step.suffix == spelling
-    and @base_of(spelling) == step.replacement
-}

@@ -5,7 +5,8 @@ pub module
 // Most claims are about calls that return, so a panic would get past them.
 must only panic explicitly
 
-part audit, english, english_exceptions, merges, model, old_names, splits, wording
+part audit, english, english_exceptions, merges, splits, wording
+part laws, model, old_names, trace_model
 part proofs/audit, proofs/merges, proofs/model, proofs/splits
 
 import unicode
@@ -50,8 +51,8 @@ pub type Stemmer {
 // fired.
 pub data Stemmed { word: Text, stem: Text, trace: List<Step> }
 
-// Protected words are matched exactly, and come back untouched. With `ignore_case`, any other word
-// gets the stem that its lower-case spelling gets.
+// Makes a stemmer with no exceptions. Protected words are matched exactly, and come back untouched.
+// With `ignore_case`, any other word gets the stem that its lower-case spelling gets.
 pub fn Stemmer.new(
   take rules: RuleTable,
   take protected: List<Text> = [],
@@ -107,15 +108,9 @@ pub fn Stemmer.with_exceptions(
   }
 }
 
-pub fn Stemmer.protects(self, word: Str) -> Bool { @protected.has(word) }
-
-// The exceptions in their list's order, with no repeats.
-pub fn Stemmer.exceptions(self) -> List<Exception> { @exception_index.pairs() }
-
-// The base that the exceptions give a form, whether or not the form is protected.
-pub fn Stemmer.base_of(self, word: Str) -> Str? { @exception_index.base_of(word) }
-
-// Case matters, unless the stemmer was made with `ignore_case`.
+// Returns the word with its stem, and the trace of the steps that led there. The word is lowered if
+// the stemmer ignores case, replaced by its base if it's a form, and then taken through the stages
+// unless it's too short. It stops at the first of those spellings that's protected.
 pub fn Stemmer.stem(self, word: Str) -> Stemmed {
   claim result.word == word and result.stem == @stem_by(@rules, word)
   claim @has_true_trace(result)
@@ -176,98 +171,14 @@ pub fn replay(word: Str, trace: [Step]) -> Text fails TraceMismatch {
   traces.replay(word, trace)
 }
 
-pub proof fn replay_gives_the_stem(stemmer: Stemmer, word: Str) {
-  claim replay(word, stemmer.stem(word).trace) == stemmer.stem(word).stem
-}
+// Whether this exact spelling is protected, even if the stemmer ignores case.
+pub fn Stemmer.protects(self, word: Str) -> Bool { @protected.has(word) }
 
-// A form that isn't protected gets its base's stem, by one step and then its base's trace.
-pub proof fn form_follows_its_base(stemmer: Stemmer, form: Str, base: Str) {
-  require stemmer.base_of(form) == base, not stemmer.protects(form)
-  claim stemmer.stem(form).stem == stemmer.stem(base).stem
-  claim stemmer.stem(form).trace == [exception_step(form, base)] + stemmer.stem(base).trace
+// The exceptions in their list's order, with no repeats.
+pub fn Stemmer.exceptions(self) -> List<Exception> { @exception_index.pairs() }
 
-  prove stemmer.spelling(form) == form and stemmer.spelling(base) == base
-
-  if not stemmer.is_left_alone(form) {
-    same_start_same_steps(
-      stemmer,
-      stemmer,
-      form,
-      base,
-      stemmer.stem(form).trace,
-      stemmer.stem(base).trace,
-      stemmer.rules.stages.size,
-    )
-  }
-}
-
-// If two stemmers differ only in the exceptions for other spellings, a word gets the same stem and
-// trace from both.
-pub proof fn other_exceptions_change_nothing(first: Stemmer, second: Stemmer, word: Str) {
-  require identical(first.rules, second.rules), first.ignore_case == second.ignore_case
-  require first.base_of(first.spelling(word)) == second.base_of(first.spelling(word))
-  require every other: Text { first.protects(other) == second.protects(other) }
-  claim first.stem(word) == second.stem(word)
-
-  if not first.is_left_alone(word) {
-    same_start_same_steps(
-      first,
-      second,
-      word,
-      word,
-      first.stem(word).trace,
-      second.stem(word).trace,
-      first.rules.stages.size,
-    )
-  }
-}
-
-// If case is ignored, a word that isn't protected gets its lower-case spelling's stem, by one step
-// and then that spelling's trace.
-pub proof fn word_follows_its_lower_case(stemmer: Stemmer, word: Str) {
-  spec lower = unicode.lower(word)
-
-  require stemmer.ignore_case, not stemmer.protects(word), lower != word
-
-  claim stemmer.stem(word).stem == stemmer.stem(lower).stem
-  claim stemmer.stem(word).trace == [lowering_step(word, lower)] + stemmer.stem(lower).trace
-
-  prove stemmer.spelling(word) == lower and stemmer.spelling(lower) == lower
-  if not stemmer.is_left_alone(word) {
-    same_start_same_steps(
-      stemmer,
-      stemmer,
-      word,
-      lower,
-      stemmer.stem(word).trace,
-      stemmer.stem(lower).trace,
-      stemmer.rules.stages.size,
-    )
-  }
-}
-
-// If two stemmers differ only in whether they ignore case, a word that's in lower case gets the
-// same stem and trace from both.
-pub proof fn option_changes_no_lower_case_word(first: Stemmer, second: Stemmer, word: Str) {
-  require unicode.lowered(word) == word
-  require identical(first.rules, second.rules), first.base_of(word) == second.base_of(word)
-  require every other: Text { first.protects(other) == second.protects(other) }
-  claim first.stem(word) == second.stem(word)
-
-  prove lower_case(word) == word
-
-  if not first.is_left_alone(word) {
-    same_start_same_steps(
-      first,
-      second,
-      word,
-      word,
-      first.stem(word).trace,
-      second.stem(word).trace,
-      first.rules.stages.size,
-    )
-  }
-}
+// The base that the exceptions give this exact spelling, whether or not it's protected.
+pub fn Stemmer.base_of(self, word: Str) -> Str? { @exception_index.base_of(word) }
 
 // The word's lower-case spelling, if case is ignored and that's different, whether or not the word
 // is protected.
@@ -299,41 +210,4 @@ fn Stemmer.step(self, stage: Size, rule: Size) -> Step {
 
   Rule { suffix, replacement, .. } = @rules.stages[stage].rules[rule]
   Step { stage, rule, stage_name: @rules.stages[stage].name, suffix, replacement }
-}
-
-// Whether a trace has the word's lowering and exception, if any, then one step for each of the
-// first `count` stages that chooses a rule for what the earlier steps left, and no others.
-pub spec fn Stemmer.follows_rules(self, word: Str, trace: [Step], count: Int) -> Bool {
-  decreases count
-
-  if not (0 < count <= @rules.stages.size) { return count == 0 and @is_opening(trace, word) }
-  stage = @rules.stages[count - 1]
-  has_fired = trace.size > 0 and trace[trace.size - 1].stage == count - 1
-  earlier = if has_fired { trace[..trace.size - 1] } else { trace }
-  form = traces.replayed(word, earlier)
-  @follows_rules(word, earlier, count - 1)
-    and if has_fired {
-      step = trace[trace.size - 1]
-      stage.is_choice(step.rule, form, @rules.alphabet, without: none) and is_step_of(step, stage)
-    } else {
-      stage.is_choice(none, form, @rules.alphabet, without: none)
-    }
-}
-
-// Whether a trace is just the word's lowering, if it's lowered, and its exception, if one applies.
-pub spec fn Stemmer.is_opening(self, trace: [Step], word: Str) -> Bool {
-  trace.size == @opening_size(word)
-    and (not @is_lowered(word) or @is_lowering_of(trace[0], word))
-    and (not @has_exception(word) or @is_exception_of(trace[trace.size - 1], @spelling(word)))
-}
-
-pub spec fn Stemmer.opening_size(self, word: Str) -> Int {
-  (if @is_lowered(word) { 1 } else { 0 }) + (if @has_exception(word) { 1 } else { 0 })
-}
-
-spec fn is_step_of(step: Step, stage: Stage) -> Bool {
-  stage.rules.get(step.rule) is some(rule)
-    and step.stage_name == stage.name
-    and step.suffix == rule.suffix
-    and step.replacement == rule.replacement
 }

@@ -1,4 +1,4 @@
-// Lemmas about the plain definition in model.stet.
+// Lemmas about the plain definitions in model.stet and trace_model.stet.
 part of stemmer
 
 // Whether the trace gives the right form and step for lowering and for the exceptions.
@@ -45,19 +45,19 @@ proof fn trace_gives_forms(stemmer: Stemmer, word: Str, trace: [Step], count: In
 
   if count == 0 { opening_gives_forms(stemmer, word, trace) }
   if count > 0 {
-    has_fired = trace.size > 0 and trace[trace.size - 1].stage == count - 1
-    earlier = if has_fired { trace[..trace.size - 1] } else { trace }
+    earlier = steps_before_last(trace, count)
     trace_gives_forms(stemmer, word, earlier, count - 1)
     prove every stage in lowering_stage..count {
       steps_before(trace, stage) == steps_before(earlier, stage)
     }
 
     prove change_among(trace, count - 1)
-      == if has_fired and trace[trace.size - 1].suffix != trace[trace.size - 1].replacement {
-        some(trace[trace.size - 1])
-      } else {
-        none
-      }
+      == if has_last_step(trace, count)
+          and trace[trace.size - 1].suffix != trace[trace.size - 1].replacement {
+            some(trace[trace.size - 1])
+          } else {
+            none
+          }
   }
 }
 
@@ -88,15 +88,6 @@ proof fn same_start_same_steps(
     same_start_same_steps(first, second, word, other, earlier, other_earlier, count - 1)
     trace_gives_forms(first, word, earlier, count - 1)
     trace_gives_forms(second, other, other_earlier, count - 1)
-  }
-}
-
-// A trace of `count` stages, without any step of the last one.
-spec fn steps_before_last(trace: [Step], count: Int) -> [Step] {
-  if trace.size > 0 and trace[trace.size - 1].stage == count - 1 {
-    trace[..trace.size - 1]
-  } else {
-    trace
   }
 }
 
