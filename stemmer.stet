@@ -5,10 +5,11 @@ pub module
 // Most claims are about calls that return, so a panic would get past them.
 must only panic explicitly
 
-part audit, english, english_exceptions, merges, splits, wording
+part audit, english, english_exceptions, merges, splits, wording, wrong_merges
 part laws, model, old_names, trace_model
-part proofs/audit, proofs/merges, proofs/model, proofs/splits
+part proofs/merges, proofs/model, proofs/splits, proofs/wrong_merges
 
+import hint
 import unicode
 
 import ./conditions
