@@ -92,6 +92,7 @@ fn Stemmer.causes(self, members: [Stemmed]) -> List<Cause> {
 
   var candidates = Candidates {}
   for done, member in members {
+    // Each candidate is true, and none is missing for the members so far.
     invariant every cause in candidates.causes { @is_about_one_of(cause, members) }
     invariant every earlier in members[..done] { @is_noted(earlier, candidates) }
 
