@@ -122,7 +122,6 @@ test "LED is taken for a verb when case is ignored, unless led is protected or t
   }
 }
 
-// This is the example in README.md.
 test "a split is mended by adding a pair to the list" {
   groups: List<List<Text>> = [["run", "ran"], ["person", "persons", "people"]]
   expect "{full_english().audit(groups)}" == """
@@ -139,6 +138,7 @@ test "a split is mended by adding a pair to the list" {
   expect "{mended.stem("people")}" == "people -> person (exception: people to person)"
 }
 
+// This is an example in README.md.
 test "a form that the list lacks needs a pair of its own" {
   added = english_exceptions() + [Exception { form: "stuffed", base: "stuff" }]
   mended = Stemmer.with_exceptions(stemmer.english(), added)

@@ -78,6 +78,12 @@ test "a protected base is its form's stem" {
   expect english.audit([["gas", "gases"]]).is_clean()
 }
 
+// This is an example in README.md.
+test "an exception keeps a word from passing through a protected one" {
+  expect english_with("", protected: ["general"]).stem("generals").stem == "gener"
+  expect english_with("generals/general", protected: ["general"]).stem("generals").stem == "general"
+}
+
 test "a protected form is untouched" {
   expect "{english_with("is/be", protected: ["is"]).stem("is")}" == "is -> is"
 }
