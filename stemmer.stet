@@ -9,7 +9,6 @@ part audit, english, english_exceptions, merges, splits, wording, wrong_merges
 part laws, model, old_names, trace_model
 part proofs/merges, proofs/model, proofs/splits, proofs/wrong_merges
 
-import hint
 import unicode
 
 import ./conditions

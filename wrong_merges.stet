@@ -217,8 +217,6 @@ fn StrangerSearch.meets_stranger(self, own: [Size], own_branch: Size) -> Bool {
   proved require is_rising(own)
   claim result == @has_stranger(own, own_branch)
 
-  // This loop is most of the slowest audits, and runs short of registers inside its callers.
-  hint.no_inline()
   for at in @samples {
     if at != own_branch and @memberships[at].any(theirs => not share_a_group(own, theirs)) {
       return true
